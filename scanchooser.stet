@@ -1,0 +1,1 @@
+// Chooses a research radar's next sweep.
