@@ -1,0 +1,86 @@
+// Directions in the sky, and the parts of it where the radar may transmit.
+//
+// Angles are whole hundredths of a degree, so the edge of a forbidden zone is exact.
+
+pub const full_turn = 36_000
+
+// Clockwise from north.
+pub type Azimuth = Int where 0 <= it < full_turn
+
+// Up from the horizon.
+pub type Elevation = Int where -9_000 <= it <= 9_000
+
+pub type Width = Int where 0 <= it <= full_turn
+
+// The azimuths from `start` clockwise through `width`, with both ends. It may wrap past north.
+pub data Arc { start: Azimuth, width: Width }
+
+// Directions in which the radar must never transmit. Its edges are forbidden too.
+pub data Zone { azimuths: Arc, lowest: Elevation, highest: Elevation }
+
+// The second case is the part of the arc that lies past north.
+pub spec fn covers(arc: Arc, azimuth: Int) -> Bool {
+  arc.start <= azimuth <= arc.start + arc.width or azimuth + full_turn <= arc.start + arc.width
+}
+
+pub spec fn is_forbidden(zones: [Zone], azimuth: Int, elevation: Int) -> Bool {
+  any zone in zones {
+    zone.lowest <= elevation <= zone.highest and covers(zone.azimuths, azimuth)
+  }
+}
+
+pub spec fn any_covers(arcs: [Arc], azimuth: Int) -> Bool {
+  any arc in arcs { covers(arc, azimuth) }
+}
+
+// Returns the azimuth that's `angle` clockwise from `from`.
+pub fn turned(from: Azimuth, angle: i32) -> Azimuth { (from + angle).floor_mod(full_turn) }
+
+// Returns how far `to` is clockwise from `from`.
+pub fn clockwise_angle(from: Azimuth, to: Azimuth) -> Azimuth {
+  if to >= from { to - from } else { to - from + full_turn }
+}
+
+pub fn Arc.end(self) -> Azimuth { turned(@start, i32(@width)) }
+
+// Returns what's left of the arc outside `hole`, in clockwise order.
+fn Arc.without(self, hole: Arc) -> List<Arc> {
+  claim every azimuth in 0..full_turn {
+    any_covers(result, azimuth) == (covers(self, azimuth) and not covers(hole, azimuth))
+  }
+
+  // Measured from this arc's start, the hole begins at `offset`, and again a turn earlier and a
+  // turn later. The arc can only show through the two gaps between those.
+  offset = clockwise_angle(@start, hole.start)
+  var pieces = List<Arc>()
+  if @between(offset + hole.width - full_turn, offset) is some(piece) { pieces.push(piece) }
+  if @between(offset + hole.width, offset + full_turn) is some(piece) { pieces.push(piece) }
+  pieces
+}
+
+// Returns the part of the arc that's strictly between two angles from its start.
+fn Arc.between(self, after: Int, before: Int) -> Arc? {
+  require -full_turn <= after <= 2 * full_turn, 0 <= before <= 2 * full_turn
+
+  first = max(after + 1, 0)
+  last = min(before - 1, @width)
+  if first > last { return none }
+  Arc { start: turned(@start, i32(first)), width: last - first }
+}
+
+// Returns the parts of `arc` that no zone forbids at this elevation, in clockwise order.
+pub fn open_arcs(arc: Arc, elevation: Elevation, zones: [Zone]) -> List<Arc> {
+  claim every azimuth in 0..full_turn {
+    any_covers(result, azimuth)
+      == (covers(arc, azimuth) and not is_forbidden(zones, azimuth, elevation))
+  }
+
+  var pieces: List<Arc> = [arc]
+  for zone in zones {
+    if zone.lowest <= elevation <= zone.highest {
+      pieces = pieces.flat_map(piece => piece.without(zone.azimuths))
+    }
+  }
+
+  pieces
+}
