@@ -1,0 +1,80 @@
+// Lays out the sweeps of a scan, which passes over the same azimuths at several elevations.
+
+import ./antenna { Pointing, Speed, Sweep, separation }
+import ./sky {
+  Arc, Azimuth, Elevation, Zone, any_covers, covers, full_turn, is_forbidden, open_arcs,
+}
+
+pub data Pattern {
+  // The elevations to sweep at, from the lowest up.
+  tilts: List<Elevation>,
+  speed: Speed,
+}
+
+pub spec fn is_allowed(sweep: Sweep, zones: [Zone]) -> Bool {
+  every azimuth in 0..full_turn {
+    if covers(sweep.azimuths, azimuth) { not is_forbidden(zones, azimuth, sweep.elevation) }
+  }
+}
+
+pub spec fn passes_over(sweeps: [Sweep], azimuth: Int, elevation: Int) -> Bool {
+  any sweep in sweeps {
+    sweep.elevation == elevation and covers(sweep.azimuths, azimuth)
+  }
+}
+
+// Returns sweeps over all of `arc` that's allowed at each tilt, for an antenna that's at `from`.
+pub fn plan(
+  arc: Arc,
+  tilts: [Elevation],
+  speed: Speed,
+  zones: [Zone],
+  from: Azimuth,
+) -> List<Sweep> {
+  claim every sweep in result { is_allowed(sweep, zones) }
+  claim every tilt in tilts {
+    every azimuth in 0..full_turn {
+      if covers(arc, azimuth) and not is_forbidden(zones, azimuth, tilt) {
+        passes_over(result, azimuth, tilt)
+      }
+    }
+  }
+
+  var sweeps = List<Sweep>()
+  for tilt in tilts {
+    azimuth = if sweeps.last() is some(last) { last.end().azimuth } else { from }
+    sweeps.append(cross(open_arcs(arc, tilt, zones), tilt, speed, azimuth))
+  }
+
+  sweeps
+}
+
+// Returns a sweep for each arc. They begin at whichever end of the row is nearer to `from`, so that
+// a scan zigzags instead of flying back after each tilt.
+fn cross(arcs: [Arc], elevation: Elevation, speed: Speed, from: Azimuth) -> List<Sweep> {
+  first = arcs.first() else return []
+  last = arcs[arcs.size - 1]
+  if separation(from, first.start) <= separation(from, last.end()) {
+    arcs.map(azimuths => Sweep { azimuths, elevation, turn: :clockwise, speed })
+  } else {
+    arcs.reversed().map(azimuths => Sweep { azimuths, elevation, turn: :anticlockwise, speed })
+  }
+}
+
+// Returns the sweeps of a survey, which takes in the whole sky apart from the zones.
+pub fn plan_survey(pattern: Pattern, zones: [Zone]) -> List<Sweep> {
+  claim every sweep in result { is_allowed(sweep, zones) }
+  claim is_whole_sky(result, pattern.tilts, zones)
+
+  // The antenna has to stop at a zone anyway, so starting each circle there saves a second stop.
+  start = if zones.first() is some(zone) { zone.azimuths.start } else { 0 }
+  plan(Arc { start, width: full_turn }, pattern.tilts, pattern.speed, zones, start)
+}
+
+pub spec fn is_whole_sky(sweeps: [Sweep], tilts: [Elevation], zones: [Zone]) -> Bool {
+  every tilt in tilts {
+    every azimuth in 0..full_turn {
+      is_forbidden(zones, azimuth, tilt) or passes_over(sweeps, azimuth, tilt)
+    }
+  }
+}
