@@ -1,1 +1,141 @@
-// Chooses a research radar's next sweep.
+// Chooses a research radar's next sweep. The control program keeps the antenna, the signal
+// processing and the clock. It asks `next_order` what to do, and reports what happened.
+
+must not panic
+
+import ./src/antenna { Pointing, Sweep }
+import ./src/reports { Position, Refusal }
+import ./src/scans {
+  allowed_sweep_is_safe, is_allowed, is_whole_sky, never_points_into, plan_survey,
+}
+import ./src/settings { BadSettings, Settings }
+
+pub type Order =
+  // Travel to this sweep of a survey with the transmitter off, run it, and report it.
+  | survey(Sweep)
+  // Keep the transmitter off, and ask again at this time.
+  | wait(Moment)
+
+pub type Chooser {
+  settings: Settings,
+  survey: List<Sweep>,
+  // When the next survey's first sweep should begin. It moves on once that survey is finished.
+  survey_due: Moment,
+  // The unfinished sweeps of the scan that's under way.
+  remaining: List<Sweep> = [],
+  is_surveying: Bool = false,
+  latest_time: Moment? = none,
+}
+  claim not @survey.is_empty()
+  claim is_whole_sky(@survey, @settings.survey.tilts, @settings.forbidden)
+  claim every sweep in @survey { is_allowed(sweep, @settings.forbidden) }
+  claim every sweep in @remaining { is_allowed(sweep, @settings.forbidden) }
+  claim if @is_surveying { not @remaining.is_empty() }
+  claim every method {
+    identical(@settings, old @settings) and @survey == old @survey
+  }
+  // Only a finished sweep moves a survey along, or the time of the next one.
+  claim every method except [finish_sweep] {
+    @survey_due == old @survey_due
+      and if old @is_surveying { @is_surveying and @remaining == old @remaining }
+  }
+
+// Makes a chooser whose surveys are due at `first_survey`, and once in each period from then on.
+export fn Chooser.new(settings: Settings, first_survey: Moment) -> Chooser fails BadSettings {
+  claim if succeeds {
+    identical(result.settings, settings) and result.survey_due == first_survey
+  }
+
+  if settings.mistake() is some(mistake) { fail mistake }
+
+  survey = plan_survey(settings.survey, settings.forbidden)
+  if survey.is_empty() { fail :whole_survey_forbidden }
+
+  // Starting from its own end counts the travel between one survey and the next.
+  time = settings.antenna.scan_time(survey[survey.size - 1].end(), survey)
+  if time > settings.survey_period { fail :survey_too_long(time) }
+  Chooser { settings, survey, survey_due: first_survey }
+}
+
+// Returns when the next survey should begin, or when the one that's under way should have.
+export fn Chooser.survey_due(self) -> Moment { @survey_due }
+
+// Says what the radar should do now. Ask whenever the antenna is free. A sweep that wasn't reported
+// as finished is taken to have failed, and may be ordered again.
+export fn Chooser.next_order(edit self, now: Moment, antenna: Position) -> Order fails Refusal {
+  claim fails == (antenna.checked() is none or (old self).is_past(now))
+  claim if fails { identical(self, old self) }
+
+  // **Forbidden directions.**
+  claim if succeeds and result is :survey(sweep) {
+    never_points_into(@settings.forbidden, sweep)
+  } by {
+    if succeeds and result is :survey(sweep) { allowed_sweep_is_safe(sweep, @settings.forbidden) }
+  }
+
+  // **Surveys.** One is ordered from the moment that the antenna has to leave for it, and not
+  // before.
+  claim if succeeds and antenna.checked() is some(from) {
+    (result is :survey(_)) == (old @is_surveying or now >= @departure(from))
+  }
+
+  claim if succeeds and result is :survey(sweep) {
+    @is_surveying and sweep == @remaining[0] and (old @is_surveying or @remaining == @survey)
+  }
+
+  from = antenna.checked() else fail :bad_angle
+  if @is_past(now) { fail :time_went_back }
+  @latest_time = now
+
+  if @is_surveying { return :survey(@remaining[0]) }
+  departure = @departure(from)
+  if now < departure { return :wait(departure) }
+
+  @remaining = @survey
+  @is_surveying = true
+  :survey(@remaining[0])
+}
+
+// Reports that the sweep that was ordered has been run to its end.
+export fn Chooser.finish_sweep(edit self, now: Moment, sweep: Sweep) fails Refusal {
+  claim fails == ((old self).is_past(now) or (old @remaining).first() != sweep)
+  claim if fails { identical(self, old self) } else { @remaining == (old @remaining)[1..] }
+
+  // **Surveys.** One goes on until its last sweep, and only that moves the schedule on.
+  claim @is_surveying == (old @is_surveying and not @remaining.is_empty())
+  claim @survey_due
+    == if old @is_surveying and not @is_surveying {
+      following_survey(old @survey_due, @settings.survey_period, now)
+    } else {
+      old @survey_due
+    }
+
+  if @is_past(now) { fail :time_went_back }
+  if @remaining.first() != sweep { fail :not_ordered }
+  @latest_time = now
+  _ = @remaining.remove(0)
+  if not @remaining.is_empty() { return }
+
+  if @is_surveying {
+    @survey_due = following_survey(@survey_due, @settings.survey_period, now)
+  }
+
+  @is_surveying = false
+}
+
+// Returns when the next survey is due, given that the one that was due at `due` ended at `ended`.
+// Surveys that were missed meanwhile aren't made up, since they'd all show the same sky.
+fn following_survey(due: Moment, period: Duration, ended: Moment) -> Moment {
+  require period > 0s
+  claim if ended < due + period { result == due + period }
+  claim min(ended, due + period) <= result <= max(ended, due) + period
+
+  due + max(ended - due, 0s).round_down(period) + period
+}
+
+// Returns when the antenna has to leave `from` to begin the next survey on time.
+fn Chooser.departure(self, from: Pointing) -> Moment {
+  @survey_due - @settings.antenna.travel_time(from, @survey[0].start())
+}
+
+fn Chooser.is_past(self, time: Moment) -> Bool { @latest_time is some(latest) and time < latest }

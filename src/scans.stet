@@ -17,6 +17,28 @@ pub spec fn is_allowed(sweep: Sweep, zones: [Zone]) -> Bool {
   }
 }
 
+// Follows the beam along a sweep, as the control program would drive it. This doesn't use `covers`,
+// so that it can't share a mistake with it.
+pub spec fn never_points_into(zones: [Zone], sweep: Sweep) -> Bool {
+  every step in 0..=sweep.azimuths.width {
+    every zone in zones {
+      (beam_azimuth(sweep, step) - zone.azimuths.start).floor_mod(full_turn) > zone.azimuths.width
+        or not zone.lowest <= sweep.elevation <= zone.highest
+    }
+  }
+}
+
+spec fn beam_azimuth(sweep: Sweep, step: Int) -> Int {
+  (sweep.start().azimuth + if sweep.turn is :clockwise { step } else { -step }).floor_mod(full_turn)
+}
+
+pub proof fn allowed_sweep_is_safe(sweep: Sweep, zones: [Zone]) {
+  require is_allowed(sweep, zones)
+  claim never_points_into(zones, sweep)
+
+  prove every step in 0..=sweep.azimuths.width { covers(sweep.azimuths, beam_azimuth(sweep, step)) }
+}
+
 pub spec fn passes_over(sweeps: [Sweep], azimuth: Int, elevation: Int) -> Bool {
   any sweep in sweeps {
     sweep.elevation == elevation and covers(sweep.azimuths, azimuth)

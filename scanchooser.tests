@@ -1,0 +1,121 @@
+import ./src/antenna { Antenna, Axis }
+import ./src/scans { Pattern }
+import ./src/sky { Arc, Zone, full_turn }
+
+const north_zone = Zone {
+  azimuths: Arc { start: 35_000, width: 2000 },
+  lowest: -9000,
+  highest: 200,
+}
+
+const site = Settings {
+  antenna: Antenna {
+    azimuth: Axis { top_speed: 2000, acceleration: 1000 },
+    elevation: Axis { top_speed: 1000, acceleration: 1000 },
+    settling: 500ms,
+  },
+  forbidden: [north_zone],
+  survey: Pattern { tilts: [50, 300], speed: 2000 },
+  survey_period: 5m,
+}
+
+// Where the site's surveys begin.
+const home = Position { azimuth: 34_999, elevation: 50 }
+
+fn at(time: Duration) -> Moment { Moment.epoch() + time }
+
+// Runs the site's survey, reporting both of its sweeps at `now`.
+fn Chooser.run_survey(edit self, now: Moment) {
+  for _ in 0..2 {
+    :survey(sweep) = @next_order(now, home) else panic("no survey was ordered")
+    @finish_sweep(now, sweep)
+  }
+}
+
+test "the antenna waits until it has to leave for the survey" {
+  var chooser = Chooser.new(site, at(60s))
+  away = Position { azimuth: 24_999, elevation: 50 }
+  expect chooser.next_order(at(0s), away) == :wait(at(52.5s))
+  expect chooser.next_order(at(52.5s - 1us), away) == :wait(at(52.5s))
+  expect chooser.next_order(at(52.5s), away) is :survey(_)
+}
+
+test "a survey leaves out a zone, and passes above it" {
+  var chooser = Chooser.new(site, at(0s))
+  for (elevation, start, width) in [(50, 1001, 33_998), (300, 35_000, 36_000)] {
+    :survey(sweep) = chooser.next_order(at(0s), home) else panic("no survey was ordered")
+    expect sweep.elevation == elevation and sweep.azimuths == Arc { start, width }
+    chooser.finish_sweep(at(0s), sweep)
+  }
+
+  expect chooser.next_order(at(50s), home) == :wait(at(5m - 500ms))
+}
+
+test "a late survey doesn't shift the schedule, and missed ones aren't made up" {
+  var chooser = Chooser.new(site, at(0s))
+  chooser.run_survey(at(4m))
+  expect chooser.survey_due() == at(5m)
+  chooser.run_survey(at(61m))
+  expect chooser.survey_due() == at(65m)
+  chooser.run_survey(at(70m))
+  expect chooser.survey_due() == at(75m)
+}
+
+test "a sweep that wasn't finished is ordered again" {
+  var chooser = Chooser.new(site, at(0s))
+  first = chooser.next_order(at(0s), home)
+  expect chooser.next_order(at(9s), home) == first
+}
+
+test "only the sweep that was ordered can be finished, and only once" {
+  var chooser = Chooser.new(site, at(0s))
+  expect chooser.finish_sweep(at(0s), chooser.survey[0]) fails :not_ordered
+  :survey(sweep) = chooser.next_order(at(0s), home) else panic("no survey was ordered")
+  expect chooser.finish_sweep(at(20s), chooser.survey[1]) fails :not_ordered
+  chooser.finish_sweep(at(20s), sweep)
+  expect chooser.finish_sweep(at(20s), sweep) fails :not_ordered
+}
+
+test "a clock that goes back is refused" {
+  var chooser = Chooser.new(site, at(0s))
+  :survey(sweep) = chooser.next_order(at(10s), home) else panic("no survey was ordered")
+  expect chooser.next_order(at(9s), home) fails :time_went_back
+  expect chooser.finish_sweep(at(9s), sweep) fails :time_went_back
+  chooser.finish_sweep(at(30s), sweep)
+  expect chooser.next_order(at(29s), home) fails :time_went_back
+}
+
+test "an impossible position is refused, and 360° is north" {
+  var chooser = Chooser.new(site, at(60s))
+  expect chooser.next_order(at(0s), Position { ..home, azimuth: each(-1, 36_001) }) fails :bad_angle
+  expect chooser.next_order(at(0s), Position {
+    ..home,
+    elevation: each(-9001, 9001),
+  }) fails :bad_angle
+
+  north = chooser.next_order(at(0s), Position { ..home, azimuth: 0 })
+  expect chooser.next_order(at(0s), Position { ..home, azimuth: 36_000 }) == north
+}
+
+fn mistake_in(settings: Settings) -> BadSettings? {
+  _ = Chooser.new(settings, at(0s)) catch mistake { return mistake }
+  none
+}
+
+test "settings that can't work are refused" {
+  upside_down = Zone { ..north_zone, lowest: 201 }
+  everywhere = Zone { azimuths: Arc { start: 0, width: full_turn }, lowest: 0, highest: 300 }
+  expect mistake_in(Settings { ..site, forbidden: [north_zone, upside_down] })
+    == :zone_upside_down(1)
+  expect mistake_in(Settings { ..site, forbidden: [everywhere] }) == :whole_survey_forbidden
+  expect mistake_in(Settings { ..site, survey: Pattern { tilts: [], speed: 1 } }) == :no_tilts
+  expect mistake_in(Settings { ..site, survey: Pattern { tilts: [5, 5], speed: 1 } })
+    == :tilts_not_rising
+  expect mistake_in(Settings { ..site, survey: Pattern { tilts: [5], speed: 2001 } }) == :too_fast
+}
+
+test "a survey has to fit in its period, with the travel back to its start" {
+  open = Settings { ..site, forbidden: [], survey_period: 43s }
+  expect mistake_in(open) is none
+  expect mistake_in(Settings { ..open, survey_period: 43s - 1us }) == :survey_too_long(43s)
+}

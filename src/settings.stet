@@ -1,0 +1,41 @@
+// Describes a radar and its site, and finds the mistakes that a number's range can't rule out.
+
+import ./antenna { Antenna }
+import ./scans { Pattern }
+import ./sky { Zone }
+
+pub data Settings {
+  antenna: Antenna,
+  forbidden: List<Zone>,
+  survey: Pattern,
+  // From the start of one survey to the start of the next.
+  survey_period: Duration where it > 0s,
+}
+
+pub type BadSettings =
+  // The zone at this index has its lowest elevation above its highest, so it would forbid nothing.
+  | zone_upside_down(Size)
+  | no_tilts
+  | tilts_not_rising
+  // A pattern's speed is more than the azimuth motor's top speed.
+  | too_fast
+  | whole_survey_forbidden
+  // A survey would take this long, which is more than its period.
+  | survey_too_long(Duration)
+
+pub fn Settings.mistake(self) -> BadSettings? {
+  if @forbidden.find_where(zone => zone.lowest > zone.highest) is some(index) {
+    return :zone_upside_down(index)
+  }
+
+  mistake_in(@survey, @antenna)
+}
+
+fn mistake_in(pattern: Pattern, antenna: Antenna) -> BadSettings? {
+  if pattern.tilts.is_empty() { return :no_tilts }
+  for i in 1..pattern.tilts.size {
+    if pattern.tilts[i] <= pattern.tilts[i - 1] { return :tilts_not_rising }
+  }
+
+  if pattern.speed > antenna.azimuth.top_speed { :too_fast } else { none }
+}
