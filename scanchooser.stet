@@ -4,7 +4,8 @@
 must not panic
 
 import ./src/antenna { Pointing, Sweep }
-import ./src/reports { Position, Refusal }
+import ./src/cells { CellId, Track, Tracks, keeps_others }
+import ./src/reports { Detection, Position, Refusal }
 import ./src/scans {
   allowed_sweep_is_safe, is_allowed, is_whole_sky, never_points_into, plan_survey,
 }
@@ -21,6 +22,7 @@ pub type Chooser {
   survey: List<Sweep>,
   // When the next survey's first sweep should begin. It moves on once that survey is finished.
   survey_due: Moment,
+  tracks: Tracks = Map(),
   // The unfinished sweeps of the scan that's under way.
   remaining: List<Sweep> = [],
   is_surveying: Bool = false,
@@ -122,6 +124,98 @@ export fn Chooser.finish_sweep(edit self, now: Moment, sweep: Sweep) fails Refus
 
   @is_surveying = false
 }
+
+// Reports a new cell, or the latest shape and growth of a known one. The radar has only just seen a
+// new cell, so `now` is its first scan time.
+export fn Chooser.report_cell(edit self, now: Moment, detection: Detection) fails Refusal {
+  claim fails == (detection.checked() is none or (old self).is_past(now))
+  claim if fails { identical(self, old self) }
+  claim if succeeds {
+    @last_scan(detection.id) == ((old self).last_scan(detection.id) else now)
+  }
+
+  claim keeps_others(old @tracks, @tracks, [detection.id])
+
+  cell = detection.checked() else fail :bad_angle
+  if @is_past(now) { fail :time_went_back }
+  @latest_time = now
+  @tracks.get_or_insert(cell.id, Track { cell, last_scan: now }).cell = cell
+}
+
+// Reports that a cell has split in two. Both parts inherit its last scan time, and one of them may
+// keep its id.
+export fn Chooser.split_cell(edit self, parent: CellId, first: Detection, second: Detection)
+    fails Refusal {
+  // **Splits.**
+  claim if succeeds {
+    @last_scan(first.id) == (old self).last_scan(parent)
+      and @last_scan(second.id) == (old self).last_scan(parent)
+  }
+
+  claim succeeds
+    == (first.checked() is not none
+      and second.checked() is not none
+      and old @tracks.has(parent)
+      and first.id != second.id
+      and every id in [first.id, second.id] { id == parent or not (old @tracks).has(id) })
+  claim if fails { identical(self, old self) }
+  claim if succeeds {
+    @tracks.has(parent) == (parent == first.id or parent == second.id)
+  }
+
+  claim keeps_others(old @tracks, @tracks, [parent, first.id, second.id])
+
+  first_cell = first.checked() else fail :bad_angle
+  second_cell = second.checked() else fail :bad_angle
+  track = @tracks.get(parent) else fail :unknown_cell
+  if first.id == second.id { fail :id_in_use }
+  if first.id != parent and @tracks.has(first.id) { fail :id_in_use }
+  if second.id != parent and @tracks.has(second.id) { fail :id_in_use }
+
+  @tracks.swap_remove(parent)
+  @tracks[first.id] = Track { ..track, cell: first_cell }
+  @tracks[second.id] = Track { ..track, cell: second_cell }
+}
+
+// Reports that two cells have become one, which may keep either id. It takes the earlier of their
+// last scan times, since part of it has waited that long.
+export fn Chooser.merge_cells(edit self, first: CellId, second: CellId, merged: Detection)
+    fails Refusal {
+  claim if succeeds {
+    @last_scan(merged.id) == min((old @tracks)[first].last_scan, (old @tracks)[second].last_scan)
+  }
+
+  claim if fails { identical(self, old self) }
+  claim if succeeds {
+    every id in [first, second] { @tracks.has(id) == (id == merged.id) }
+  }
+
+  claim keeps_others(old @tracks, @tracks, [first, second, merged.id])
+
+  cell = merged.checked() else fail :bad_angle
+  first_track = @tracks.get(first) else fail :unknown_cell
+  second_track = @tracks.get(second) else fail :unknown_cell
+  if first == second { fail :id_in_use }
+  if cell.id != first and cell.id != second and @tracks.has(cell.id) { fail :id_in_use }
+
+  track = Track { cell, last_scan: min(first_track.last_scan, second_track.last_scan) }
+  @tracks.swap_remove(first)
+  @tracks.swap_remove(second)
+  @tracks[cell.id] = track
+}
+
+// Reports that a cell has died, or left the radar's range. Until then, it's kept and revisited.
+export fn Chooser.remove_cell(edit self, id: CellId) fails Refusal {
+  claim fails == not (old @tracks).has(id)
+  claim if fails { identical(self, old self) } else { not @tracks.has(id) }
+  claim keeps_others(old @tracks, @tracks, [id])
+
+  if not @tracks.has(id) { fail :unknown_cell }
+  @tracks.swap_remove(id)
+}
+
+// Returns when the cell was last scanned, or none if there's no such cell.
+export fn Chooser.last_scan(self, id: CellId) -> Moment? { @tracks.get(id)?.last_scan }
 
 // Returns when the next survey is due, given that the one that was due at `due` ended at `ended`.
 // Surveys that were missed meanwhile aren't made up, since they'd all show the same sky.

@@ -119,3 +119,74 @@ test "a survey has to fit in its period, with the travel back to its start" {
   expect mistake_in(open) is none
   expect mistake_in(Settings { ..open, survey_period: 43s - 1us }) == :survey_too_long(43s)
 }
+
+// A steady cell that's 10° wide, with its top at 3°.
+fn storm(id: CellId, start: Int) -> Detection {
+  Detection { id, start, width: 1000, top: 300, growth: 0 }
+}
+
+// Has cell 1 from 10 s, and cell 2 from 20 s.
+fn with_two_cells() -> Chooser {
+  var chooser = Chooser.new(site, at(5m))
+  chooser.report_cell(at(10s), storm(1, 9000))
+  chooser.report_cell(at(20s), storm(2, 18_000))
+  chooser
+}
+
+test "a later report changes a cell, but not its last scan time" {
+  var chooser = with_two_cells()
+  chooser.report_cell(at(30s), storm(1, 9500))
+  expect chooser.last_scan(1) == at(10s) and chooser.tracks[1].cell.azimuths.start == 9500
+}
+
+test "both parts of a split inherit the last scan time, whichever ids they have" {
+  var chooser = with_two_cells()
+  (first, second) = each((u64(3), u64(4)), (1, 3), (3, 1))
+  chooser.split_cell(1, storm(first, 8500), storm(second, 9600))
+  expect chooser.last_scan(first) == at(10s) and chooser.last_scan(second) == at(10s)
+  expect chooser.tracks[first].cell.azimuths.start == 8500
+  expect chooser.tracks[second].cell.azimuths.start == 9600
+  expect chooser.tracks.size == 3
+}
+
+test "a merged cell takes the earlier last scan time" {
+  var chooser = with_two_cells()
+  (first, second) = each((u64(1), u64(2)), (2, 1))
+  id = each(u64(1), 2, 3)
+  chooser.merge_cells(first, second, storm(id, 12_000))
+  expect chooser.last_scan(id) == at(10s) and chooser.tracks.size == 1
+  expect chooser.tracks[id].cell.azimuths.start == 12_000
+}
+
+test "a cell that's removed is forgotten" {
+  var chooser = with_two_cells()
+  chooser.remove_cell(1)
+  expect chooser.last_scan(1) is none
+  expect chooser.remove_cell(1) fails :unknown_cell
+}
+
+test "a split or a merger can't invent a cell, or overwrite another" {
+  var chooser = with_two_cells()
+  chooser.report_cell(at(20s), storm(3, 0))
+  expect chooser.split_cell(9, storm(4, 0), storm(5, 0)) fails :unknown_cell
+  expect chooser.split_cell(1, storm(2, 0), storm(5, 0)) fails :id_in_use
+  expect chooser.split_cell(1, storm(4, 0), storm(each(u64(2), 4), 0)) fails :id_in_use
+  expect chooser.merge_cells(1, 9, storm(4, 0)) fails :unknown_cell
+  expect chooser.merge_cells(9, 1, storm(4, 0)) fails :unknown_cell
+  expect chooser.merge_cells(1, 1, storm(4, 0)) fails :id_in_use
+  expect chooser.merge_cells(1, 2, storm(3, 0)) fails :id_in_use
+}
+
+test "a cell with an impossible angle is refused" {
+  var chooser = with_two_cells()
+  good = storm(3, 0)
+  bad = each(
+    Detection { ..good, start: -1 },
+    Detection { ..good, width: -1 },
+    Detection { ..good, width: 36_001 },
+    Detection { ..good, top: 9001 },
+  )
+  expect chooser.report_cell(at(30s), bad) fails :bad_angle
+  expect chooser.split_cell(1, storm(4, 0), bad) fails :bad_angle
+  expect chooser.merge_cells(1, 2, bad) fails :bad_angle
+}

@@ -4,7 +4,8 @@
 // program. One bad reading should only have its own call refused.
 
 import ./antenna { Pointing }
-import ./sky { Azimuth, Elevation, full_turn }
+import ./cells { Cell, CellId }
+import ./sky { Arc, Azimuth, Elevation, Width, full_turn }
 
 pub type Refusal =
   // An azimuth or a width isn't from 0° to 360°, or an elevation isn't from -90° to 90°.
@@ -13,12 +14,33 @@ pub type Refusal =
   | time_went_back
   // The finished sweep isn't the next one of the scan that's under way.
   | not_ordered
+  // No cell has this id.
+  | unknown_cell
+  // Two cells would have the same id, or a cell would merge with itself.
+  | id_in_use
 
 // Where the antenna points, in hundredths of a degree.
 pub data Position { azimuth: Int, elevation: Int }
 
 pub fn Position.checked(self) -> Pointing? {
   Pointing { azimuth: try checked_azimuth(@azimuth), elevation: try Elevation.of(@elevation) }
+}
+
+// A storm cell as the radar sees it. Its angles are in hundredths of a degree.
+pub data Detection {
+  id: CellId,
+  // The cell reaches clockwise from this azimuth, through `width`.
+  start: Int,
+  width: Int,
+  // The elevation of its echo top.
+  top: Int,
+  // In percent per minute. It's negative for a cell that's decaying.
+  growth: Int,
+}
+
+pub fn Detection.checked(self) -> Cell? {
+  azimuths = Arc { start: try checked_azimuth(@start), width: try Width.of(@width) }
+  Cell { id: @id, azimuths, top: try Elevation.of(@top), growth: @growth }
 }
 
 // A reading just short of north may have been rounded up to 360°.

@@ -1,0 +1,25 @@
+// The settings of a made-up radar, for the demo and the tests.
+#pragma once
+
+#include <iterator>
+
+#include "chooser.hpp"
+
+inline radar::Settings site_settings() {
+  static scanchooser_Zone forbidden[] = {
+      // A town to the north, from 350° to 15°.
+      {.azimuths = {.start = 350'00, .width = 25'00}, .lowest = -90'00, .highest = 4'00},
+      // A mast beside the radar.
+      {.azimuths = {.start = 200'00, .width = 4'00}, .lowest = -90'00, .highest = 10'00},
+  };
+  static int64_t survey_tilts[] = {50, 2'00, 4'50, 9'00, 16'00};
+
+  return {
+      .antenna = {.azimuth = {.top_speed = 30'00, .acceleration = 20'00},
+                  .elevation = {.top_speed = 15'00, .acceleration = 15'00},
+                  .settling = radar::second / 2},
+      .forbidden = {forbidden, std::size(forbidden), 0},
+      .survey = {.tilts = {survey_tilts, std::size(survey_tilts), 0}, .speed = 20'00},
+      .survey_period = 360 * radar::second,
+  };
+}

@@ -1,0 +1,97 @@
+// Checks that each call, and each way of refusing one, works from C++.
+#include <cstdio>
+#include <cstdlib>
+
+#include "site.hpp"
+
+using radar::second;
+
+#define EXPECT(condition) expect((condition), #condition, __LINE__)
+
+static void expect(bool is_true, const char *condition, int line) {
+  if (is_true) return;
+  std::printf("tests.cpp:%d: failed: %s\n", line, condition);
+  std::exit(1);
+}
+
+static bool is_refused(scanchooser_Refusal reason, auto call) {
+  try {
+    call();
+  } catch (const radar::Refused &refused) {
+    return refused.reason == reason;
+  }
+  return false;
+}
+
+static std::string complaint_about(const radar::Settings &settings) {
+  try {
+    radar::Chooser chooser(settings, 0);
+  } catch (const std::invalid_argument &error) {
+    return error.what();
+  }
+  return "";
+}
+
+constexpr radar::Position east = {.azimuth = 90'00, .elevation = 0};
+
+static void a_survey_runs_to_its_end() {
+  radar::Chooser chooser(site_settings(), 60 * second);
+  auto order = chooser.next_order(0, east);
+  EXPECT(order.kind == scanchooser_Order_wait && 54 * second < order.wait && order.wait < 55 * second);
+
+  radar::Moment now = order.wait;
+  int sweeps = 0;
+  while ((order = chooser.next_order(now, east)).kind == scanchooser_Order_survey) {
+    chooser.finish_sweep(now += 10 * second, order.survey);
+    sweeps++;
+  }
+  EXPECT(sweeps == 9);
+  EXPECT(chooser.survey_due() == 420 * second);
+}
+
+static radar::Detection storm(radar::CellId id, int64_t start) {
+  return {.id = id, .start = start, .width = 10'00, .top = 5'00, .growth = 0};
+}
+
+static void cells_split_merge_and_die() {
+  radar::Chooser chooser(site_settings(), 0);
+  chooser.report_cell(10 * second, storm(1, 90'00));
+  chooser.report_cell(20 * second, storm(2, 110'00));
+
+  chooser.split_cell(1, storm(3, 85'00), storm(4, 96'00));
+  EXPECT(!chooser.last_scan(1) && chooser.last_scan(3) == 10 * second && chooser.last_scan(4) == 10 * second);
+  EXPECT(is_refused(scanchooser_Refusal_id_in_use, [&] { chooser.merge_cells(2, 4, storm(3, 0)); }));
+
+  chooser.merge_cells(2, 4, storm(2, 100'00));
+  EXPECT(chooser.last_scan(2) == 10 * second);
+
+  chooser.remove_cell(2);
+  EXPECT(is_refused(scanchooser_Refusal_unknown_cell, [&] { chooser.remove_cell(2); }));
+}
+
+static void a_refused_call_leaves_the_chooser_working() {
+  radar::Chooser chooser(site_settings(), 0);
+  radar::Sweep sweep = chooser.next_order(second, east).survey;
+  EXPECT(is_refused(scanchooser_Refusal_bad_angle, [&] { chooser.next_order(second, {INT64_MIN, 0}); }));
+  EXPECT(is_refused(scanchooser_Refusal_bad_angle, [&] { chooser.report_cell(second, storm(1, 400'00)); }));
+  EXPECT(is_refused(scanchooser_Refusal_time_went_back, [&] { chooser.finish_sweep(0, sweep); }));
+  chooser.finish_sweep(second, sweep);
+  EXPECT(is_refused(scanchooser_Refusal_not_ordered, [&] { chooser.finish_sweep(second, sweep); }));
+}
+
+static void bad_settings_throw() {
+  auto settings = site_settings();
+  settings.survey_period = second;
+  EXPECT(complaint_about(settings).starts_with("a survey takes"));
+
+  settings = site_settings();
+  settings.antenna.azimuth.acceleration = 0;
+  EXPECT(complaint_about(settings).find("valid Acceleration") != std::string::npos);
+}
+
+int main() {
+  a_survey_runs_to_its_end();
+  cells_split_merge_and_die();
+  a_refused_call_leaves_the_chooser_working();
+  bad_settings_throw();
+}
