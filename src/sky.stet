@@ -43,6 +43,23 @@ pub fn clockwise_angle(from: Azimuth, to: Azimuth) -> Azimuth {
 
 pub fn Arc.end(self) -> Azimuth { turned(@start, i32(@width)) }
 
+pub fn Arc.contains(self, inner: Arc) -> Bool {
+  claim if result {
+    every azimuth in 0..full_turn {
+      if covers(inner, azimuth) { covers(self, azimuth) }
+    }
+  }
+
+  @width == full_turn or clockwise_angle(@start, inner.start) + inner.width <= @width
+}
+
+// Adds `margin` at each end, up to a full circle.
+pub fn Arc.widened(self, margin: Width) -> Arc {
+  claim result.contains(self)
+
+  Arc { start: turned(@start, i32(-margin)), width: min(@width + 2 * margin, full_turn) }
+}
+
 // Returns what's left of the arc outside `hole`, in clockwise order.
 fn Arc.without(self, hole: Arc) -> List<Arc> {
   claim every azimuth in 0..full_turn {

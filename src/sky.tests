@@ -30,6 +30,13 @@ test "a zone applies from its lowest elevation to its highest" {
   expect open_arcs(arc(100, 100), each(-1, 501), zones) == [arc(100, 100)]
 }
 
+test "an arc is widened, and holds another, across north" {
+  expect arc(100, 500).widened(200) == arc(35_900, 900)
+  expect arc(100, 35_900).widened(200).width == full_turn
+  expect arc(35_900, 900).contains(arc(100, 700)) and not arc(35_900, 900).contains(arc(100, 701))
+  expect arc(0, full_turn).contains(arc(35_000, 2000))
+}
+
 // Marks each azimuth of an arc, by stepping along it.
 fn paint(edit compass: List<Bool>, stroke: Arc, value: Bool) {
   for step in 0..=stroke.width { compass[(stroke.start + step) % full_turn] = value }

@@ -1,0 +1,62 @@
+// Combines neighboring cells into sectors.
+
+import ./cells { Cell }
+import ./scans { Pattern }
+import ./sky { Arc, Elevation, Width, Zone, clockwise_angle, open_arcs }
+
+pub data SectorRules {
+  pattern: Pattern,
+  // Swept on each side of a sector's cells, since they move and grow during the scan.
+  margin: Width,
+  // Cells are neighbors if no more azimuth than this lies between them.
+  neighbor_gap: Width,
+  // Cells aren't combined into anything wider, before the margins. A wider cell is scanned alone.
+  widest: Width,
+}
+
+pub data Sector { azimuths: Arc, top: Elevation }
+
+// Returns the sector of `cells[first]` alone, then of that cell and its next neighbor clockwise,
+// and so on until a gap or the width limit. The cells have to be in order of their starting
+// azimuths.
+pub fn sectors_from(cells: [Cell], first: Size, rules: SectorRules) -> List<Sector> {
+  require first < cells.size
+  claim 1 <= result.size <= cells.size
+
+  start = cells[first].azimuths.start
+  var width: Width = cells[first].azimuths.width, top: Elevation = cells[first].top
+  var sectors: List<Sector> = [Sector { azimuths: Arc { start, width }.widened(rules.margin), top }]
+  for step in 1..cells.size {
+    cell = cells[(first + step) % cells.size]
+    offset = clockwise_angle(start, cell.azimuths.start)
+    reach = max(width, offset + cell.azimuths.width)
+    if offset > width + rules.neighbor_gap or reach > rules.widest { break }
+
+    width = reach
+    top = max(top, cell.top)
+    sectors.push(Sector { azimuths: Arc { start, width }.widened(rules.margin), top })
+  }
+
+  sectors
+}
+
+// Returns the tilts up to the first that's at or above `top`, or all of them if none is.
+pub fn tilts_up_to(tilts: [Elevation], top: Elevation) -> [Elevation] {
+  highest = tilts.find_where(tilt => tilt >= top) else return tilts
+  tilts[..highest + 1]
+}
+
+// Returns whether a scan of the sector takes in the cell's whole width and height, apart from
+// what's forbidden.
+pub fn Sector.takes_in(self, cell: Cell, tilts: [Elevation]) -> Bool {
+  @azimuths.contains(cell.azimuths)
+    and tilts_up_to(tilts, cell.top).size <= tilts_up_to(tilts, @top).size
+}
+
+// Returns whether any of the cell can be swept. A tilt that passes over its top doesn't count,
+// unless there's none lower.
+pub fn is_visible(cell: Cell, tilts: [Elevation], zones: [Zone]) -> Bool {
+  tilts.any(
+    tilt => tilt <= max(cell.top, tilts[0]) and not open_arcs(cell.azimuths, tilt, zones).is_empty()
+  )
+}
