@@ -1,28 +1,10 @@
-import ./src/antenna { Antenna, Axis }
+import ./site { at, north_zone, site }
 import ./src/scans { Pattern }
+import ./src/sectors { SectorRules }
 import ./src/sky { Arc, Zone, full_turn }
-
-const north_zone = Zone {
-  azimuths: Arc { start: 35_000, width: 2000 },
-  lowest: -9000,
-  highest: 200,
-}
-
-const site = Settings {
-  antenna: Antenna {
-    azimuth: Axis { top_speed: 2000, acceleration: 1000 },
-    elevation: Axis { top_speed: 1000, acceleration: 1000 },
-    settling: 500ms,
-  },
-  forbidden: [north_zone],
-  survey: Pattern { tilts: [50, 300], speed: 2000 },
-  survey_period: 5m,
-}
 
 // Where the site's surveys begin.
 const home = Position { azimuth: 34_999, elevation: 50 }
-
-fn at(time: Duration) -> Moment { Moment.epoch() + time }
 
 // Runs the site's survey, reporting both of its sweeps at `now`.
 fn Chooser.run_survey(edit self, now: Moment) {
@@ -112,6 +94,9 @@ test "settings that can't work are refused" {
   expect mistake_in(Settings { ..site, survey: Pattern { tilts: [5, 5], speed: 1 } })
     == :tilts_not_rising
   expect mistake_in(Settings { ..site, survey: Pattern { tilts: [5], speed: 2001 } }) == :too_fast
+
+  sectors = SectorRules { ..site.sectors, pattern: Pattern { tilts: [300, 50], speed: 1 } }
+  expect mistake_in(Settings { ..site, sectors }) == :tilts_not_rising
 }
 
 test "a survey has to fit in its period, with the travel back to its start" {

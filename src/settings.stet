@@ -2,6 +2,7 @@
 
 import ./antenna { Antenna }
 import ./scans { Pattern }
+import ./sectors { SectorRules }
 import ./sky { Zone }
 
 pub data Settings {
@@ -10,6 +11,7 @@ pub data Settings {
   survey: Pattern,
   // From the start of one survey to the start of the next.
   survey_period: Duration where it > 0s,
+  sectors: SectorRules,
 }
 
 pub type BadSettings =
@@ -28,7 +30,7 @@ pub fn Settings.mistake(self) -> BadSettings? {
     return :zone_upside_down(index)
   }
 
-  mistake_in(@survey, @antenna)
+  mistake_in(@survey, @antenna) else mistake_in(@sectors.pattern, @antenna)
 }
 
 fn mistake_in(pattern: Pattern, antenna: Antenna) -> BadSettings? {

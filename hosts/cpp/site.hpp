@@ -13,6 +13,7 @@ inline radar::Settings site_settings() {
       {.azimuths = {.start = 200'00, .width = 4'00}, .lowest = -90'00, .highest = 10'00},
   };
   static int64_t survey_tilts[] = {50, 2'00, 4'50, 9'00, 16'00};
+  static int64_t sector_tilts[] = {50, 1'50, 2'50, 4'00, 6'00, 8'00, 11'00, 14'00, 18'00};
 
   return {
       .antenna = {.azimuth = {.top_speed = 30'00, .acceleration = 20'00},
@@ -21,5 +22,9 @@ inline radar::Settings site_settings() {
       .forbidden = {forbidden, std::size(forbidden), 0},
       .survey = {.tilts = {survey_tilts, std::size(survey_tilts), 0}, .speed = 20'00},
       .survey_period = 360 * radar::second,
+      .sectors = {.pattern = {.tilts = {sector_tilts, std::size(sector_tilts), 0}, .speed = 16'00},
+                  .margin = 2'00,
+                  .neighbor_gap = 10'00,
+                  .widest = 90'00},
   };
 }

@@ -1,0 +1,32 @@
+// A small radar that the tests share.
+
+import ./src/antenna { Antenna, Axis }
+import ./src/scans { Pattern }
+import ./src/sectors { SectorRules }
+import ./src/settings { Settings }
+import ./src/sky { Arc, Zone }
+
+pub const north_zone = Zone {
+  azimuths: Arc { start: 35_000, width: 2000 },
+  lowest: -9000,
+  highest: 200,
+}
+
+pub const site = Settings {
+  antenna: Antenna {
+    azimuth: Axis { top_speed: 2000, acceleration: 1000 },
+    elevation: Axis { top_speed: 1000, acceleration: 1000 },
+    settling: 500ms,
+  },
+  forbidden: [north_zone],
+  survey: Pattern { tilts: [50, 300], speed: 2000 },
+  survey_period: 5m,
+  sectors: SectorRules {
+    pattern: Pattern { tilts: [50, 300, 550], speed: 1000 },
+    margin: 100,
+    neighbor_gap: 1000,
+    widest: 9000,
+  },
+}
+
+pub fn at(time: Duration) -> Moment { Moment.epoch() + time }

@@ -1,0 +1,72 @@
+// Picks the sector that's most worth the antenna's time, among those that fit before the survey.
+
+import ./antenna { Antenna, Pointing, Sweep, scan_micros }
+import ./cells { Track, Tracks }
+import ./scans { is_allowed, plan }
+import ./sectors { Sector, is_visible, sectors_from, tilts_up_to }
+import ./settings { Settings }
+
+// The time that's free for sector scans. The antenna is at `from` now, and has to be ready at `to`
+// when the survey is due.
+pub data Opening { now: Moment, from: Pointing, survey_due: Moment, to: Pointing }
+
+pub data SectorScan { sector: Sector, sweeps: List<Sweep> }
+
+pub spec fn ends_in_time(opening: Opening, sweeps: [Sweep], antenna: Antenna) -> Bool {
+  last = sweeps.last() else return false
+  opening.now.micros()
+      + scan_micros(antenna, opening.from, sweeps)
+      + antenna.travel_time(last.end(), opening.to).micros()
+    < opening.survey_due.micros()
+}
+
+// Returns how long the sweeps take, or none if there aren't any or they'd hold up the survey.
+pub fn Opening.fit(self, sweeps: [Sweep], antenna: Antenna) -> Duration? {
+  claim (result is not none) == ends_in_time(self, sweeps, antenna)
+
+  last = try sweeps.last()
+  time = antenna.scan_time(@from, sweeps)
+  if time + antenna.travel_time(last.end(), @to) < @survey_due - @now { time } else { none }
+}
+
+// Returns the scan that relieves the most urgency for each second that it takes, travel included.
+pub fn best_scan(tracks: Tracks, opening: Opening, settings: Settings) -> SectorScan? {
+  claim if result is some(scan) {
+    ends_in_time(opening, scan.sweeps, settings.antenna)
+      and every sweep in scan.sweeps { is_allowed(sweep, settings.forbidden) }
+  }
+
+  pattern = settings.sectors.pattern
+  visible = tracks.values()
+    .filter(track => is_visible(track.cell, pattern.tilts, settings.forbidden))
+    .sorted_by(track => (track.cell.azimuths.start, track.cell.id))
+  cells = visible.map(track => track.cell)
+
+  var best: SectorScan? = none, best_score = 0.0
+  for first in 0..cells.size {
+    var relieved = 0.0
+    for step, sector in sectors_from(cells, first, settings.sectors) {
+      relieved += urgency(visible[(first + step) % visible.size], opening.now)
+      tilts = tilts_up_to(pattern.tilts, sector.top)
+      sweeps = plan(sector.azimuths, tilts, pattern.speed, settings.forbidden, opening.from.azimuth)
+      time = opening.fit(sweeps, settings.antenna) else continue
+      score = relieved / time.float_seconds()
+      if score > best_score { (best, best_score) = (SectorScan { sector, sweeps }, score) }
+    }
+  }
+
+  best
+}
+
+// A cell that grows by this many percent per minute ages twice as fast as a steady one.
+const doubling_growth = 10.0
+
+// Added to every cell's wait, so that growth still decides just after a survey has seen them all.
+const head_start = 10s
+
+// Returns how badly a cell needs a scan. It's a square because otherwise shallow cells, which are
+// quick to scan, would be revisited more often than deep ones that are growing.
+fn urgency(track: Track, now: Moment) -> F64 {
+  pace = 1.0 + F64(max(track.cell.growth, 0)) / doubling_growth
+  (pace * (now - track.last_scan + head_start).float_seconds()).powi(2)
+}

@@ -1,0 +1,66 @@
+import ../site { at, site }
+import ./cells { Cell }
+import ./sky { Arc, Azimuth, Elevation }
+
+const south = Pointing { azimuth: 18_000, elevation: 50 }
+
+const roomy = Opening { now: at(0s), from: south, survey_due: at(1h), to: south }
+
+// A cell that's 10° wide.
+fn storm(start: Azimuth, waited: Duration, growth: Int = 0, top: Elevation = 300) -> Track {
+  cell = Cell { id: u64(start), azimuths: Arc { start, width: 1000 }, top, growth }
+  Track { cell, last_scan: at(-waited) }
+}
+
+// Returns where the chosen sector's cells begin and end.
+fn choose(storms: [Track], opening: Opening = roomy) -> (Int, Int)? {
+  scan = try best_scan(Map.of(storms, track => (track.cell.id, track)), opening, site)
+  cells = scan.sector.azimuths
+  (cells.start + site.sectors.margin, cells.end() - site.sectors.margin)
+}
+
+test "of two cells that are as far away, the one that has waited longer is chosen" {
+  expect choose([storm(9000, 60s), storm(26_000, 61s)]) == (26_000, 27_000)
+  expect choose([storm(9000, 61s), storm(26_000, 60s)]) == (9000, 10_000)
+}
+
+test "a growing cell comes first, even just after a survey, but not forever" {
+  expect choose([storm(9000, 0s), storm(26_000, 0s, 1)]) == (26_000, 27_000)
+  expect choose([storm(9000, 89s), storm(26_000, 40s, 10)]) == (26_000, 27_000)
+  expect choose([storm(9000, 91s), storm(26_000, 40s, 10)]) == (9000, 10_000)
+}
+
+test "a decaying cell ranks with a steady one" {
+  expect choose([storm(9000, 60s), storm(26_000, 61s, -10)]) == (26_000, 27_000)
+  expect choose([storm(9000, 61s), storm(26_000, 60s, -90)]) == (9000, 10_000)
+}
+
+test "a near cell is chosen over a far one, until the far one has waited much longer" {
+  expect choose([storm(2000, 70s), storm(18_000, 60s)]) == (18_000, 19_000)
+  expect choose([storm(2000, 120s), storm(18_000, 60s)]) == (2000, 3000)
+}
+
+test "neighbors share a scan, unless one was only just scanned" {
+  expect choose([storm(9000, 60s), storm(10_500, 60s)]) == (9000, 11_500)
+  expect choose([storm(9000, 60s), storm(10_500, 0s)]) == (9000, 10_000)
+  expect choose([storm(35_000, 60s), storm(500, 60s)]) == (35_000, 1500)
+}
+
+test "a cell that's hidden by a zone is never chosen" {
+  hidden = storm(35_000, 1h, 99, 200)
+  expect choose([hidden]) is none
+  expect choose([hidden, storm(9000, 0s)]) == (9000, 10_000)
+}
+
+test "a scan has to fit, with the travel to it and on to the survey" {
+  // 2.5 s to get there, 2.2 s to sweep, and 3.1 s from its far end to the survey.
+  lone = [storm(19_100, 60s, 0, 50)]
+  opening = Opening { ..roomy, to: Pointing { azimuth: 21_890, elevation: 50 } }
+  expect choose(lone, Opening { ..opening, survey_due: at(7.8s) }) is none
+  expect choose(lone, Opening { ..opening, survey_due: at(7.8s + 1us) }) == (19_100, 20_100)
+}
+
+test "when the best sector doesn't fit, a lesser one that does is chosen" {
+  storms = [storm(2000, 1h), storm(18_000, 0s)]
+  expect choose(storms, Opening { ..roomy, survey_due: at(15s) }) == (18_000, 19_000)
+}
