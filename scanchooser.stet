@@ -5,6 +5,7 @@ must not panic
 
 import ./src/antenna { Pointing, Sweep }
 import ./src/cells { CellId, Track, Tracks, keeps_others }
+import ./src/choice { Opening, best_scan, ends_in_time }
 import ./src/reports { Detection, Position, Refusal }
 import ./src/scans {
   allowed_sweep_is_safe, is_allowed, is_whole_sky, never_points_into, plan_survey,
@@ -12,9 +13,11 @@ import ./src/scans {
 import ./src/settings { BadSettings, Settings }
 
 pub type Order =
-  // Travel to this sweep of a survey with the transmitter off, run it, and report it.
+  // Travel to this sweep of a sector scan with the transmitter off, run it, and report it.
+  | sector(Sweep)
+  // The same, for a sweep of a survey.
   | survey(Sweep)
-  // Keep the transmitter off, and ask again at this time.
+  // Keep the transmitter off, and ask again at this time, or sooner if the cells change.
   | wait(Moment)
 
 pub type Chooser {
@@ -69,10 +72,18 @@ export fn Chooser.next_order(edit self, now: Moment, antenna: Position) -> Order
   claim if fails { identical(self, old self) }
 
   // **Forbidden directions.**
-  claim if succeeds and result is :survey(sweep) {
-    never_points_into(@settings.forbidden, sweep)
+  claim if succeeds and result is :sector(sweep) | :survey(sweep) {
+    never_points_into(@settings.forbidden, sweep) and sweep == @remaining[0]
   } by {
-    if succeeds and result is :survey(sweep) { allowed_sweep_is_safe(sweep, @settings.forbidden) }
+    if succeeds and result is :sector(sweep) | :survey(sweep) {
+      allowed_sweep_is_safe(sweep, @settings.forbidden)
+    }
+  }
+
+  // **Time.** The sweep and the rest of its scan leave time to reach the survey before it's due.
+  claim if succeeds and result is :sector(_) and antenna.checked() is some(from) {
+    opening = Opening { now, from, survey_due: @survey_due, to: @survey[0].start() }
+    ends_in_time(opening, @remaining, @settings.antenna)
   }
 
   // **Surveys.** One is ordered from the moment that the antenna has to leave for it, and not
@@ -81,8 +92,12 @@ export fn Chooser.next_order(edit self, now: Moment, antenna: Position) -> Order
     (result is :survey(_)) == (old @is_surveying or now >= @departure(from))
   }
 
-  claim if succeeds and result is :survey(sweep) {
-    @is_surveying and sweep == @remaining[0] and (old @is_surveying or @remaining == @survey)
+  claim if succeeds and result is :survey(_) {
+    @is_surveying and (old @is_surveying or @remaining == @survey)
+  }
+
+  claim if succeeds and result is :wait(until) and antenna.checked() is some(from) {
+    until == @departure(from) and @remaining.is_empty()
   }
 
   from = antenna.checked() else fail :bad_angle
@@ -91,11 +106,20 @@ export fn Chooser.next_order(edit self, now: Moment, antenna: Position) -> Order
 
   if @is_surveying { return :survey(@remaining[0]) }
   departure = @departure(from)
-  if now < departure { return :wait(departure) }
+  if now >= departure {
+    @remaining = @survey
+    @is_surveying = true
+    return :survey(@remaining[0])
+  }
 
-  @remaining = @survey
-  @is_surveying = true
-  :survey(@remaining[0])
+  // A scan that's under way is fitted again before each sweep, in case the antenna has been slow.
+  opening = Opening { now, from, survey_due: @survey_due, to: @survey[0].start() }
+  if opening.fit(@remaining, @settings.antenna) is not none { return :sector(@remaining[0]) }
+
+  @remaining.clear()
+  scan = best_scan(@tracks, opening, @settings) else return :wait(departure)
+  @remaining = scan.sweeps
+  :sector(@remaining[0])
 }
 
 // Reports that the sweep that was ordered has been run to its end.

@@ -175,3 +175,52 @@ test "a cell with an impossible angle is refused" {
   expect chooser.split_cell(1, storm(4, 0), bad) fails :bad_angle
   expect chooser.merge_cells(1, 2, bad) fails :bad_angle
 }
+
+// Where the scans of cell 1 begin. Each of their two sweeps then takes 2.2 s.
+const beside_cell_1 = Position { azimuth: 8900, elevation: 50 }
+
+// Asks for an order, which has to be a sector's sweep, and reports it as finished at once.
+fn Chooser.sweep_sector(edit self, now: Moment, antenna: Position = beside_cell_1) -> Sweep {
+  :sector(sweep) = @next_order(now, antenna) else panic("no sector was ordered")
+  @finish_sweep(now, sweep)
+  sweep
+}
+
+test "a sector is scanned up to its top, even if a more urgent cell appears meanwhile" {
+  var chooser = with_two_cells()
+  low = chooser.sweep_sector(at(30s))
+  expect low == Sweep {
+    azimuths: Arc { start: 8900, width: 1200 },
+    elevation: 50,
+    turn: :clockwise,
+    speed: 1000,
+  }
+
+  chooser.report_cell(at(31s), Detection { ..storm(3, 8000), growth: 900 })
+  expect chooser.sweep_sector(at(33s)) == Sweep { ..low, elevation: 300, turn: :anticlockwise }
+  expect chooser.sweep_sector(at(36s)).azimuths.start == 7900
+}
+
+test "a scan that has fallen behind is dropped, so that the survey is on time" {
+  var chooser = with_two_cells()
+  _ = chooser.sweep_sector(at(280s))
+  expect chooser.next_order(at(290s), beside_cell_1) is :wait(_)
+  expect chooser.remaining.is_empty()
+}
+
+test "a survey comes first when it's due, and isn't interrupted" {
+  var chooser = with_two_cells()
+  chooser.report_cell(at(30s), Detection { ..storm(1, 9000), growth: Int.max_value() })
+  _ = chooser.sweep_sector(at(30s))
+  chooser.run_survey(at(5m))
+  expect chooser.next_order(at(6m), home) is :sector(_)
+}
+
+test "a sector across north is swept on each side of a zone" {
+  var chooser = Chooser.new(site, at(5m))
+  chooser.report_cell(at(0s), Detection { ..storm(1, 34_000), width: 4000 })
+  for (elevation, start, width) in [(50, 33_900, 1099), (50, 1001, 1099), (300, 33_900, 4200)] {
+    sweep = chooser.sweep_sector(at(0s), home)
+    expect sweep.elevation == elevation and sweep.azimuths == Arc { start, width }
+  }
+}

@@ -69,6 +69,15 @@ static void cells_split_merge_and_die() {
   EXPECT(is_refused(scanchooser_Refusal_unknown_cell, [&] { chooser.remove_cell(2); }));
 }
 
+static void a_sector_stops_short_of_the_town() {
+  radar::Chooser chooser(site_settings(), 300 * second);
+  chooser.report_cell(0, storm(1, 10'00));
+  auto order = chooser.next_order(0, east);
+  EXPECT(order.kind == scanchooser_Order_sector && order.sector.turn == scanchooser_Turn_anticlockwise);
+  EXPECT(scanchooser_Sweep_start(&order.sector).azimuth == 22'00);
+  EXPECT(scanchooser_Sweep_end(&order.sector).azimuth == 15'01);
+}
+
 static void a_refused_call_leaves_the_chooser_working() {
   radar::Chooser chooser(site_settings(), 0);
   radar::Sweep sweep = chooser.next_order(second, east).survey;
@@ -92,6 +101,7 @@ static void bad_settings_throw() {
 int main() {
   a_survey_runs_to_its_end();
   cells_split_merge_and_die();
+  a_sector_stops_short_of_the_town();
   a_refused_call_leaves_the_chooser_working();
   bad_settings_throw();
 }
