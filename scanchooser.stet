@@ -4,12 +4,13 @@
 must not panic
 
 import ./src/antenna { Pointing, Sweep }
-import ./src/cells { CellId, Track, Tracks, keeps_others }
+import ./src/cells { CellId, Track, Tracks, keeps_others, keeps_scan_times }
 import ./src/choice { Opening, best_scan, ends_in_time }
 import ./src/reports { Detection, Position, Refusal }
 import ./src/scans {
   allowed_sweep_is_safe, is_allowed, is_whole_sky, never_points_into, plan_survey,
 }
+import ./src/sectors { whole_sky }
 import ./src/settings { BadSettings, Settings }
 
 pub type Order =
@@ -100,6 +101,9 @@ export fn Chooser.next_order(edit self, now: Moment, antenna: Position) -> Order
     until == @departure(from) and @remaining.is_empty()
   }
 
+  // **Scan times.** Ordering a scan, or dropping one, doesn't count as scanning anything.
+  claim keeps_scan_times(old @tracks, @tracks)
+
   from = antenna.checked() else fail :bad_angle
   if @is_past(now) { fail :time_went_back }
   @latest_time = now
@@ -107,6 +111,7 @@ export fn Chooser.next_order(edit self, now: Moment, antenna: Position) -> Order
   if @is_surveying { return :survey(@remaining[0]) }
   departure = @departure(from)
   if now >= departure {
+    whole_sky.mark_targets(edit @tracks, @settings.survey.tilts, @settings.forbidden)
     @remaining = @survey
     @is_surveying = true
     return :survey(@remaining[0])
@@ -118,11 +123,13 @@ export fn Chooser.next_order(edit self, now: Moment, antenna: Position) -> Order
 
   @remaining.clear()
   scan = best_scan(@tracks, opening, @settings) else return :wait(departure)
+  scan.sector.mark_targets(edit @tracks, @settings.sectors.pattern.tilts, @settings.forbidden)
   @remaining = scan.sweeps
   :sector(@remaining[0])
 }
 
-// Reports that the sweep that was ordered has been run to its end.
+// Reports that the sweep that was ordered has been run to its end. If it was the last of its scan,
+// the scan's cells count as scanned at `now`.
 export fn Chooser.finish_sweep(edit self, now: Moment, sweep: Sweep) fails Refusal {
   claim fails == ((old self).is_past(now) or (old @remaining).first() != sweep)
   claim if fails { identical(self, old self) } else { @remaining == (old @remaining)[1..] }
@@ -136,11 +143,21 @@ export fn Chooser.finish_sweep(edit self, now: Moment, sweep: Sweep) fails Refus
       old @survey_due
     }
 
+  // **Scan times.** Only a scan's last sweep changes any, and only those of its targets.
+  claim every id, track in old @tracks {
+    is_scanned = succeeds and @remaining.is_empty() and track.is_target
+    @last_scan(id) == if is_scanned { now } else { track.last_scan }
+  }
+
   if @is_past(now) { fail :time_went_back }
   if @remaining.first() != sweep { fail :not_ordered }
   @latest_time = now
   _ = @remaining.remove(0)
   if not @remaining.is_empty() { return }
+
+  for _, edit track in @tracks {
+    if track.is_target { track.last_scan = now }
+  }
 
   if @is_surveying {
     @survey_due = following_survey(@survey_due, @settings.survey_period, now)
@@ -222,7 +239,12 @@ export fn Chooser.merge_cells(edit self, first: CellId, second: CellId, merged: 
   if first == second { fail :id_in_use }
   if cell.id != first and cell.id != second and @tracks.has(cell.id) { fail :id_in_use }
 
-  track = Track { cell, last_scan: min(first_track.last_scan, second_track.last_scan) }
+  track = Track {
+    cell,
+    last_scan: min(first_track.last_scan, second_track.last_scan),
+    is_target: first_track.is_target and second_track.is_target,
+  }
+
   @tracks.swap_remove(first)
   @tracks.swap_remove(second)
   @tracks[cell.id] = track

@@ -224,3 +224,57 @@ test "a sector across north is swept on each side of a zone" {
     expect sweep.elevation == elevation and sweep.azimuths == Arc { start, width }
   }
 }
+
+test "a cell counts as scanned at its scan's last sweep, and then another gets a turn" {
+  var chooser = with_two_cells()
+  _ = chooser.sweep_sector(at(30s))
+  expect chooser.last_scan(1) == at(10s)
+  _ = chooser.sweep_sector(at(33s))
+  expect chooser.last_scan(1) == at(33s) and chooser.last_scan(2) == at(20s)
+  expect chooser.sweep_sector(at(33s)).azimuths.start == 17_900
+}
+
+test "a scan that was dropped counts for nothing, even once another is finished" {
+  var chooser = with_two_cells()
+  _ = chooser.sweep_sector(at(30s))
+  expect chooser.next_order(at(290s), beside_cell_1) is :wait(_)
+
+  chooser.report_cell(at(290s), storm(3, 34_000))
+  for _ in 0..2 {
+    _ = chooser.sweep_sector(at(290.5s), Position { azimuth: 33_900, elevation: 50 })
+  }
+
+  expect chooser.last_scan(3) == at(290.5s) and chooser.last_scan(1) == at(10s)
+}
+
+test "a survey counts for every cell but a hidden one" {
+  var chooser = with_two_cells()
+  chooser.report_cell(at(20s), Detection { ..storm(3, 35_500), top: 200 })
+  chooser.report_cell(at(20s), Detection { ..storm(4, 35_500), top: 9000 })
+  chooser.run_survey(at(5m))
+  expect [u64(1), 2, 4].all(id => chooser.last_scan(id) == at(5m))
+  expect chooser.last_scan(3) == at(20s)
+}
+
+test "a cell that splits or moves during its scan still counts, and a newcomer doesn't" {
+  var chooser = with_two_cells()
+  _ = chooser.sweep_sector(at(30s))
+  chooser.split_cell(1, storm(3, 8500), storm(4, 9600))
+  chooser.report_cell(at(31s), storm(4, 9700))
+  chooser.report_cell(at(31s), storm(1, 9000))
+  _ = chooser.sweep_sector(at(33s))
+  expect chooser.last_scan(3) == at(33s) and chooser.last_scan(4) == at(33s)
+  expect chooser.last_scan(1) == at(31s)
+}
+
+test "a merger during a scan counts only if both cells were in it" {
+  var chooser = with_two_cells()
+  _ = chooser.sweep_sector(at(30s))
+  chooser.split_cell(1, storm(3, 9000), storm(4, 9000))
+  chooser.split_cell(4, storm(4, 9000), storm(5, 9000))
+  chooser.merge_cells(3, 4, storm(3, 9000))
+  (first, second) = each((u64(5), u64(2)), (2, 5))
+  chooser.merge_cells(first, second, storm(5, 9000))
+  _ = chooser.sweep_sector(at(33s))
+  expect chooser.last_scan(3) == at(33s) and chooser.last_scan(5) == at(10s)
+}

@@ -13,10 +13,20 @@ pub data Cell {
   growth: Int,
 }
 
-pub data Track { cell: Cell, last_scan: Moment }
+pub data Track {
+  cell: Cell,
+  last_scan: Moment,
+  // Whether the latest scan took in the cell when it began. It's settled then, since a cell that
+  // outgrew every scan of it would otherwise never count as scanned, and would hog the radar.
+  is_target: Bool = false,
+}
 
 pub type Tracks = Map<CellId, Track>
 
 pub spec fn keeps_others(before: Tracks, after: Tracks, changed: [CellId]) -> Bool {
   every id: CellId { changed.has(id) or after.get(id) == before.get(id) }
+}
+
+pub spec fn keeps_scan_times(before: Tracks, after: Tracks) -> Bool {
+  every id: CellId { after.get(id)?.last_scan == before.get(id)?.last_scan }
 }

@@ -1,8 +1,8 @@
 // Combines neighboring cells into sectors.
 
-import ./cells { Cell }
+import ./cells { Cell, Tracks, keeps_scan_times }
 import ./scans { Pattern }
-import ./sky { Arc, Elevation, Width, Zone, clockwise_angle, open_arcs }
+import ./sky { Arc, Elevation, Width, Zone, clockwise_angle, full_turn, open_arcs }
 
 pub data SectorRules {
   pattern: Pattern,
@@ -15,6 +15,8 @@ pub data SectorRules {
 }
 
 pub data Sector { azimuths: Arc, top: Elevation }
+
+pub const whole_sky = Sector { azimuths: Arc { start: 0, width: full_turn }, top: 9_000 }
 
 // Returns the sector of `cells[first]` alone, then of that cell and its next neighbor clockwise,
 // and so on until a gap or the width limit. The cells have to be in order of their starting
@@ -59,4 +61,13 @@ pub fn is_visible(cell: Cell, tilts: [Elevation], zones: [Zone]) -> Bool {
   tilts.any(
     tilt => tilt <= max(cell.top, tilts[0]) and not open_arcs(cell.azimuths, tilt, zones).is_empty()
   )
+}
+
+// Notes which cells will count as scanned if a scan of the sector, which is beginning, is finished.
+pub fn Sector.mark_targets(self, edit tracks: Tracks, tilts: [Elevation], zones: [Zone]) {
+  claim keeps_scan_times(old tracks, tracks)
+
+  for _, edit track in tracks {
+    track.is_target = @takes_in(track.cell, tilts) and is_visible(track.cell, tilts, zones)
+  }
 }
