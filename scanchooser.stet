@@ -93,6 +93,7 @@ export fn Chooser.next_order(edit self, now: Moment, antenna: Position) -> Order
     (result is :survey(_)) == (old @is_surveying or now >= @departure(from))
   }
 
+  claim if succeeds and now >= @survey_due { result is :survey(_) }
   claim if succeeds and result is :survey(_) {
     @is_surveying and (old @is_surveying or @remaining == @survey)
   }
@@ -226,6 +227,11 @@ export fn Chooser.merge_cells(edit self, first: CellId, second: CellId, merged: 
     @last_scan(merged.id) == min((old @tracks)[first].last_scan, (old @tracks)[second].last_scan)
   }
 
+  claim succeeds
+    == (merged.checked() is not none
+      and first != second
+      and (every id in [first, second] { (old @tracks).has(id) })
+      and (merged.id == first or merged.id == second or not (old @tracks).has(merged.id)))
   claim if fails { identical(self, old self) }
   claim if succeeds {
     every id in [first, second] { @tracks.has(id) == (id == merged.id) }

@@ -1,6 +1,6 @@
 // Sweeps, and estimates of how long the antenna takes to reach them and run them.
 
-import ./sky { Arc, Azimuth, Elevation, Width, clockwise_angle }
+import ./sky { Arc, Azimuth, Elevation, Width, clockwise_angle, full_turn }
 
 // In hundredths of a degree per second.
 pub type Speed = i32 where it > 0
@@ -27,14 +27,24 @@ pub data Sweep { azimuths: Arc, elevation: Elevation, turn: Turn, speed: Speed }
 
 // Returns where the antenna has to point for the sweep to begin.
 export fn Sweep.start(self) -> Pointing {
+  claim result.elevation == @elevation
+
   azimuth = if @turn is :clockwise { @azimuths.start } else { @azimuths.end() }
   Pointing { azimuth, elevation: @elevation }
 }
 
-// Returns where the sweep leaves the antenna.
+// Returns where the sweep leaves the antenna. A full circle ends where it starts.
 export fn Sweep.end(self) -> Pointing {
+  claim result.elevation == @elevation
+  claim result.azimuth == beam_azimuth(self, @azimuths.width)
+
   azimuth = if @turn is :clockwise { @azimuths.end() } else { @azimuths.start }
   Pointing { azimuth, elevation: @elevation }
+}
+
+// Where the beam points once it has turned through `step` of the sweep.
+pub spec fn beam_azimuth(sweep: Sweep, step: Int) -> Int {
+  (sweep.start().azimuth + if sweep.turn is :clockwise { step } else { -step }).floor_mod(full_turn)
 }
 
 // Returns the angle between two azimuths, the short way round.

@@ -23,6 +23,11 @@ pub type Refusal =
 pub data Position { azimuth: Int, elevation: Int }
 
 pub fn Position.checked(self) -> Pointing? {
+  claim (result is not none) == (0 <= @azimuth <= 36_000 and -9_000 <= @elevation <= 9_000)
+  claim if result is some(pointing) {
+    pointing.azimuth == @azimuth % 36_000 and pointing.elevation == @elevation
+  }
+
   Pointing { azimuth: try checked_azimuth(@azimuth), elevation: try Elevation.of(@elevation) }
 }
 
@@ -39,6 +44,9 @@ pub data Detection {
 }
 
 pub fn Detection.checked(self) -> Cell? {
+  claim (result is not none)
+    == (0 <= @start <= 36_000 and 0 <= @width <= 36_000 and -9_000 <= @top <= 9_000)
+
   azimuths = Arc { start: try checked_azimuth(@start), width: try Width.of(@width) }
   Cell { id: @id, azimuths, top: try Elevation.of(@top), growth: @growth }
 }

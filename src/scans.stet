@@ -1,6 +1,6 @@
 // Lays out the sweeps of a scan, which passes over the same azimuths at several elevations.
 
-import ./antenna { Pointing, Speed, Sweep, separation }
+import ./antenna { Pointing, Speed, Sweep, beam_azimuth, separation }
 import ./sky {
   Arc, Azimuth, Elevation, Zone, any_covers, covers, full_turn, is_forbidden, open_arcs,
 }
@@ -26,10 +26,6 @@ pub spec fn never_points_into(zones: [Zone], sweep: Sweep) -> Bool {
         or not zone.lowest <= sweep.elevation <= zone.highest
     }
   }
-}
-
-spec fn beam_azimuth(sweep: Sweep, step: Int) -> Int {
-  (sweep.start().azimuth + if sweep.turn is :clockwise { step } else { -step }).floor_mod(full_turn)
 }
 
 pub proof fn allowed_sweep_is_safe(sweep: Sweep, zones: [Zone]) {
