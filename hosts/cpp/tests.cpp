@@ -78,6 +78,19 @@ static void a_sector_stops_short_of_the_town() {
   EXPECT(scanchooser_Sweep_end(&order.sector).azimuth == 15'01);
 }
 
+static void the_growing_cell_is_found_among_a_thousand() {
+  radar::Chooser chooser(site_settings(), 300 * second);
+  for (int i = 0; i < 1000; i++) chooser.report_cell(0, storm(i, i * 36));
+  auto growing = storm(700, 252'00);
+  growing.growth = 500;
+  chooser.report_cell(0, growing);
+
+  auto order = chooser.next_order(0, east);
+  EXPECT(order.kind == scanchooser_Order_sector);
+  auto swept = order.sector.azimuths;
+  EXPECT(swept.start <= 250'00 && 264'00 <= swept.start + swept.width && swept.width < 30'00);
+}
+
 static void a_refused_call_leaves_the_chooser_working() {
   radar::Chooser chooser(site_settings(), 0);
   radar::Sweep sweep = chooser.next_order(second, east).survey;
@@ -102,6 +115,7 @@ int main() {
   a_survey_runs_to_its_end();
   cells_split_merge_and_die();
   a_sector_stops_short_of_the_town();
+  the_growing_cell_is_found_among_a_thousand();
   a_refused_call_leaves_the_chooser_working();
   bad_settings_throw();
 }
