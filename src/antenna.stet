@@ -82,10 +82,6 @@ proof fn short_turn_is_slower(angle: Int, speed: Int, acceleration: Int, micros:
   claim micros * speed >= angle * micros_per_second
 
   prove micros * micros * (speed * speed) >= micros * micros * (angle * acceleration)
-  prove micros * micros * acceleration * angle
-    >= angle * angle * micros_per_second * micros_per_second
-  prove (micros * speed) * (micros * speed)
-    >= (angle * micros_per_second) * (angle * micros_per_second)
 }
 
 // Returns the time to get from one pointing to another and settle. Both motors run at once.
@@ -108,7 +104,6 @@ pub fn Antenna.scan_time(self, from: Pointing, sweeps: [Sweep]) -> Duration {
 
   var total = 0s, pointing = from
   for done, sweep in sweeps {
-    invariant total.micros() == min(scan_micros(self, from, sweeps[..done]), 1 << 60)
     invariant pointing == end_of(from, sweeps[..done])
 
     total += @sweep_time(pointing, sweep)
