@@ -17,3 +17,20 @@
 4. When a cell splits, both parts inherit its last scan time.
 5. A cell is never counted as scanned when its scan wasn't finished.
 6. A report that's refused changes nothing.
+
+## Other rules
+- An azimuth of exactly 360° in a report means north.
+- Scans run from the lowest tilt up. Each tilt starts at whichever end is nearer to the antenna.
+- A sector scan runs to its end even if its cells die, or a more urgent one appears.
+- If nothing fits before the survey, the radar waits. A survey never starts early.
+- A survey that starts late doesn't shift the schedule. The next is due at the first scheduled time
+  after it ends, and those that were missed aren't made up.
+- A new cell's last scan time is when it was first reported.
+- A scan counts for the cells that it took in when it began, at the time its last sweep is finished.
+  The parts of a cell that splits meanwhile count too. A merged cell counts only if both halves did.
+- A cell that's partly forbidden counts as scanned once the rest is swept. One that's wholly
+  forbidden up to its top is never chosen, and never counts as scanned.
+- A cell that's taller than the highest tilt is scanned up to that tilt.
+- Cells are neighbors by azimuth alone, since a sweep sees every range.
+- Of two sectors with the same score, the one whose first cell is nearer clockwise from north wins.
+- The settings, forbidden zones included, are fixed for the life of a chooser.

@@ -12,7 +12,8 @@ pub type Elevation = Int where -9_000 <= it <= 9_000
 
 pub type Width = Int where 0 <= it <= full_turn
 
-// The azimuths from `start` clockwise through `width`, with both ends. It may wrap past north.
+// The azimuths from `start` clockwise through `width`, with both ends, in hundredths of a degree.
+// It may wrap past north.
 pub data Arc { start: Azimuth, width: Width }
 
 // Directions in which the radar must never transmit. Its edges are forbidden too.
