@@ -75,11 +75,14 @@ For all settings, and any sequence of calls:
   No other cell is touched.
 - Ordering a scan, dropping one or reporting a known cell changes no last scan time. Finishing a
   sweep changes them only if it was the scan's last.
-- A refused call changes nothing, and the library never panics on arguments that are in range.
+- A refused call changes nothing, and the library never panics on arguments that are in range, unless
+  memory runs out.
 
 ## What's only tested
 - That the time estimates match the motors' physics. It's proved only that no motor is expected to
   beat its top speed. Nothing here has been compared with a real antenna.
 - How cells are combined, which sector wins, and that one is found when one fits.
 - Which cells a finished scan counts for, and the schedule after a survey is missed.
-- That bad settings are refused, and the C++ code. Your program has to do what it's told.
+- That the antenna is sent off early enough to begin each survey on time.
+- That bad settings, and a clock that goes back, are refused.
+- The C++ code. Your program has to do what it's told, with the transmitter off between sweeps.
