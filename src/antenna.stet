@@ -1,5 +1,6 @@
 // Sweeps, and estimates of how long the antenna takes to reach them and run them.
 
+import ./physics { can_run, can_travel, can_turn, long_turn_cruises, ramps_take_time }
 import ./sky { Arc, Azimuth, Elevation, Width, clockwise_angle, full_turn }
 
 // In hundredths of a degree per second.
@@ -28,6 +29,8 @@ pub data Sweep { azimuths: Arc, elevation: Elevation, turn: Turn, speed: Speed }
 // Returns where the antenna has to point for the sweep to begin.
 export fn Sweep.start(self) -> Pointing {
   claim result.elevation == @elevation
+  claim result.azimuth
+    == (@azimuths.start + if @turn is :clockwise { 0 } else { @azimuths.width }) % full_turn
 
   azimuth = if @turn is :clockwise { @azimuths.start } else { @azimuths.end() }
   Pointing { azimuth, elevation: @elevation }
@@ -54,16 +57,26 @@ pub fn separation(a: Azimuth, b: Azimuth) -> Width {
 
 const micros_per_second = 1_000_000
 
+// A Duration stops at this many microseconds, which is too long to fit before any survey.
+const endless = 1 << 60
+
 // Returns the time to turn through `angle` from rest to rest, rounded up.
 fn Axis.time_to_turn(self, angle: Width) -> Duration {
   // The motor is never expected to beat its top speed.
   claim result.micros() * @top_speed >= angle * micros_per_second
+
+  // The time is enough, and 2 µs less wouldn't be.
+  claim can_turn(self, angle, result.micros())
+  claim not can_turn(self, angle, result.micros() - 2)
 
   speed = Int(@top_speed)
   acceleration = Int(@acceleration)
   if angle * acceleration >= speed * speed {
     cruising = (angle * micros_per_second).ceil_div(speed)
     lost_in_ramps = (speed * micros_per_second).ceil_div(acceleration)
+    prove speed * (cruising - 1) < angle * micros_per_second
+    prove acceleration * (lost_in_ramps - 1) < speed * micros_per_second
+    proof long_turn_cruises(self, angle, cruising + lost_in_ramps - 2)
     return (cruising + lost_in_ramps) * 1us
   }
 
@@ -72,6 +85,9 @@ fn Axis.time_to_turn(self, angle: Width) -> Duration {
   root = squared.isqrt()
   micros = if root * root < squared { root + 1 } else { root }
   proof short_turn_is_slower(angle, speed, acceleration, micros)
+  prove if micros >= 2 { (micros - 2) * (micros - 2) <= squared - 1 }
+  prove acceleration * (squared - 1) < 4 * angle * micros_per_second * micros_per_second
+  proof ramps_take_time(self, angle, micros - 2)
   micros * 1us
 }
 
@@ -86,6 +102,9 @@ proof fn short_turn_is_slower(angle: Int, speed: Int, acceleration: Int, micros:
 
 // Returns the time to get from one pointing to another and settle. Both motors run at once.
 pub fn Antenna.travel_time(self, from: Pointing, to: Pointing) -> Duration {
+  claim if result.micros() < endless { can_travel(self, from, to, result.micros()) }
+  claim not can_travel(self, from, to, result.micros() - 2)
+
   turning = @azimuth.time_to_turn(separation(from.azimuth, to.azimuth))
   tilting = @elevation.time_to_turn((to.elevation - from.elevation).abs())
   max(turning, tilting) + @settling
@@ -93,14 +112,18 @@ pub fn Antenna.travel_time(self, from: Pointing, to: Pointing) -> Duration {
 
 // Returns the time to travel to a sweep and run it.
 pub fn Antenna.sweep_time(self, from: Pointing, sweep: Sweep) -> Duration {
+  spec travel = @travel_time(from, sweep.start()).micros()
+
+  claim if result.micros() < endless { can_run(self, sweep, result.micros() - travel) }
+  claim not can_run(self, sweep, result.micros() - travel - 2)
+
   scanning = Axis { ..@azimuth, top_speed: sweep.speed }
   @travel_time(from, sweep.start()) + scanning.time_to_turn(sweep.azimuths.width)
 }
 
 // Returns the time to run the sweeps in order, with the travel to each.
 pub fn Antenna.scan_time(self, from: Pointing, sweeps: [Sweep]) -> Duration {
-  // A Duration stops at its largest value.
-  claim result.micros() == min(scan_micros(self, from, sweeps), 1 << 60)
+  claim result.micros() == min(scan_micros(self, from, sweeps), endless)
 
   var total = 0s, pointing = from
   for done, sweep in sweeps {
