@@ -8,10 +8,10 @@ import ./src/cells { CellId, Track, Tracks, keeps_others, keeps_scan_times }
 import ./src/choice { Opening, best_scan, ends_in_time }
 import ./src/reports { Detection, Position, Refusal }
 import ./src/scans {
-  allowed_sweep_is_safe, is_allowed, is_whole_sky, never_points_into, plan_survey,
+  Pattern, allowed_sweep_is_safe, is_allowed, is_whole_sky, never_points_into, plan_survey,
 }
 import ./src/sectors { whole_sky }
-import ./src/settings { BadSettings, Settings }
+import ./src/settings { BadSettings, Settings, is_sound }
 
 pub type Order =
   // Travel to this sweep of a sector scan with the transmitter off, run it, and report it.
@@ -32,10 +32,13 @@ pub type Chooser {
   is_surveying: Bool = false,
   latest_time: Moment? = none,
 }
+  claim is_sound(@settings)
   claim not @survey.is_empty()
   claim is_whole_sky(@survey, @settings.survey.tilts, @settings.forbidden)
   claim every sweep in @survey { is_allowed(sweep, @settings.forbidden) }
   claim every sweep in @remaining { is_allowed(sweep, @settings.forbidden) }
+  claim every sweep in @survey { sweep.speed == @settings.survey.speed }
+  claim every sweep in @remaining { sweep.speed == pattern_of(@settings, @is_surveying).speed }
   claim if @is_surveying { not @remaining.is_empty() }
   claim every method {
     identical(@settings, old @settings) and @survey == old @survey
@@ -45,6 +48,10 @@ pub type Chooser {
     @survey_due == old @survey_due
       and if old @is_surveying { @is_surveying and @remaining == old @remaining }
   }
+
+spec fn pattern_of(settings: Settings, is_survey: Bool) -> Pattern {
+  if is_survey { settings.survey } else { settings.sectors.pattern }
+}
 
 // Makes a chooser whose surveys are due at `first_survey`, and once in each period from then on.
 export fn Chooser.new(settings: Settings, first_survey: Moment) -> Chooser fails BadSettings {
@@ -85,6 +92,11 @@ export fn Chooser.next_order(edit self, now: Moment, antenna: Position) -> Order
   claim if succeeds and result is :sector(_) and antenna.checked() is some(from) {
     opening = Opening { now, from, survey_due: @survey_due, to: @survey[0].start() }
     ends_in_time(opening, @remaining, @settings.antenna)
+  }
+
+  // The estimates take a sweep's speed on trust, so it has to be one that the motor can reach.
+  claim if succeeds and result is :sector(sweep) | :survey(sweep) {
+    sweep.speed <= @settings.antenna.azimuth.top_speed
   }
 
   // **Surveys.** One is ordered from the moment that the antenna has to leave for it, and not

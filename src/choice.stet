@@ -36,6 +36,10 @@ pub fn best_scan(tracks: Tracks, opening: Opening, settings: Settings) -> Sector
       and every sweep in scan.sweeps { is_allowed(sweep, settings.forbidden) }
   }
 
+  claim if result is some(scan) {
+    every sweep in scan.sweeps { sweep.speed == settings.sectors.pattern.speed }
+  }
+
   pattern = settings.sectors.pattern
   visible = tracks.values()
     .filter(track => is_visible(track.cell, pattern.tilts, settings.forbidden))

@@ -50,6 +50,7 @@ pub fn plan(
   from: Azimuth,
 ) -> List<Sweep> {
   claim every sweep in result { is_allowed(sweep, zones) }
+  claim every sweep in result { sweep.speed == speed and tilts.has(sweep.elevation) }
   claim every tilt in tilts {
     every azimuth in 0..full_turn {
       if covers(arc, azimuth) and not is_forbidden(zones, azimuth, tilt) {
@@ -82,6 +83,7 @@ fn cross(arcs: [Arc], elevation: Elevation, speed: Speed, from: Azimuth) -> List
 // Returns the sweeps of a survey, which takes in the whole sky apart from the zones.
 pub fn plan_survey(pattern: Pattern, zones: [Zone]) -> List<Sweep> {
   claim every sweep in result { is_allowed(sweep, zones) }
+  claim every sweep in result { sweep.speed == pattern.speed }
   claim is_whole_sky(result, pattern.tilts, zones)
 
   // The antenna has to stop at a zone anyway, so starting each circle there saves a second stop.

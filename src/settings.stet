@@ -25,7 +25,21 @@ pub type BadSettings =
   // A survey would take this long, which is more than its period.
   | survey_too_long(Duration)
 
+pub spec fn is_sound(settings: Settings) -> Bool {
+  (every zone in settings.forbidden { zone.lowest <= zone.highest })
+    and can_follow(settings.antenna, settings.survey)
+    and can_follow(settings.antenna, settings.sectors.pattern)
+}
+
+spec fn can_follow(antenna: Antenna, pattern: Pattern) -> Bool {
+  not pattern.tilts.is_empty()
+    and (every i in 1..pattern.tilts.size { pattern.tilts[i - 1] < pattern.tilts[i] })
+    and pattern.speed <= antenna.azimuth.top_speed
+}
+
 pub fn Settings.mistake(self) -> BadSettings? {
+  claim (result is none) == is_sound(self)
+
   if @forbidden.find_where(zone => zone.lowest > zone.highest) is some(index) {
     return :zone_upside_down(index)
   }
@@ -34,6 +48,8 @@ pub fn Settings.mistake(self) -> BadSettings? {
 }
 
 fn mistake_in(pattern: Pattern, antenna: Antenna) -> BadSettings? {
+  claim (result is none) == can_follow(antenna, pattern)
+
   if pattern.tilts.is_empty() { return :no_tilts }
   for i in 1..pattern.tilts.size {
     if pattern.tilts[i] <= pattern.tilts[i - 1] { return :tilts_not_rising }
