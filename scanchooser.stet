@@ -4,9 +4,9 @@
 must not panic
 
 import ./src/antenna { Pointing, Sweep }
-import ./src/cells { CellId, Track, Tracks, keeps_others, keeps_scan_times }
+import ./src/cells { CellId, Track, Tracks, keeps_cells, keeps_others, keeps_scan_times }
 import ./src/choice { Opening, best_scan, ends_in_time }
-import ./src/reports { Detection, Position, Refusal }
+import ./src/reports { Detection, Position, Refusal, is_as_reported }
 import ./src/scans {
   Pattern, allowed_sweep_is_safe, is_allowed, is_whole_sky, never_points_into, plan_survey,
 }
@@ -40,6 +40,9 @@ pub type Chooser {
   claim every sweep in @survey { sweep.speed == @settings.survey.speed }
   claim every sweep in @remaining { sweep.speed == pattern_of(@settings, @is_surveying).speed }
   claim if @is_surveying { not @remaining.is_empty() }
+  claim every id, track in @tracks { track.cell.id == id }
+  // No cell was scanned in the future.
+  claim every _, track in @tracks { @latest_time is some(latest) and track.last_scan <= latest }
   claim every method {
     identical(@settings, old @settings) and @survey == old @survey
   }
@@ -47,6 +50,14 @@ pub type Chooser {
   claim every method except [finish_sweep] {
     @survey_due == old @survey_due
       and if old @is_surveying { @is_surveying and @remaining == old @remaining }
+  }
+  // Only a report about cells adds one, removes one, or changes its angles or growth.
+  claim every method except [report_cell, split_cell, merge_cells, remove_cell] {
+    keeps_cells(old @tracks, @tracks)
+  }
+  // Only a call that's given the time moves the clock.
+  claim every method except [next_order, finish_sweep, report_cell] {
+    @latest_time == old @latest_time
   }
 
 spec fn pattern_of(settings: Settings, is_survey: Bool) -> Pattern {
@@ -77,7 +88,7 @@ export fn Chooser.survey_due(self) -> Moment { @survey_due }
 // as finished is taken to have failed, and may be ordered again.
 export fn Chooser.next_order(edit self, now: Moment, antenna: Position) -> Order fails Refusal {
   claim fails == (antenna.checked() is none or (old self).is_past(now))
-  claim if fails { identical(self, old self) }
+  claim if fails { identical(self, old self) } else { @latest_time == now }
 
   // **Forbidden directions.**
   claim if succeeds and result is :sector(sweep) | :survey(sweep) {
@@ -146,6 +157,7 @@ export fn Chooser.next_order(edit self, now: Moment, antenna: Position) -> Order
 export fn Chooser.finish_sweep(edit self, now: Moment, sweep: Sweep) fails Refusal {
   claim fails == ((old self).is_past(now) or (old @remaining).first() != sweep)
   claim if fails { identical(self, old self) } else { @remaining == (old @remaining)[1..] }
+  claim if succeeds { @latest_time == now }
 
   // **Surveys.** One goes on until its last sweep, and only that moves the schedule on.
   claim @is_surveying == (old @is_surveying and not @remaining.is_empty())
@@ -183,7 +195,8 @@ export fn Chooser.finish_sweep(edit self, now: Moment, sweep: Sweep) fails Refus
 // new cell, so `now` is its first scan time.
 export fn Chooser.report_cell(edit self, now: Moment, detection: Detection) fails Refusal {
   claim fails == (detection.checked() is none or (old self).is_past(now))
-  claim if fails { identical(self, old self) }
+  claim if fails { identical(self, old self) } else { @latest_time == now }
+  claim if succeeds { is_as_reported(@tracks[detection.id].cell, detection) }
   claim if succeeds {
     @last_scan(detection.id) == ((old self).last_scan(detection.id) else now)
   }
@@ -215,6 +228,10 @@ export fn Chooser.split_cell(edit self, parent: CellId, first: Detection, second
   claim if fails { identical(self, old self) }
   claim if succeeds {
     @tracks.has(parent) == (parent == first.id or parent == second.id)
+  }
+
+  claim if succeeds {
+    every part in [first, second] { is_as_reported(@tracks[part.id].cell, part) }
   }
 
   claim keeps_others(old @tracks, @tracks, [parent, first.id, second.id])
@@ -249,6 +266,7 @@ export fn Chooser.merge_cells(edit self, first: CellId, second: CellId, merged: 
     every id in [first, second] { @tracks.has(id) == (id == merged.id) }
   }
 
+  claim if succeeds { is_as_reported(@tracks[merged.id].cell, merged) }
   claim keeps_others(old @tracks, @tracks, [first, second, merged.id])
 
   cell = merged.checked() else fail :bad_angle
@@ -279,7 +297,11 @@ export fn Chooser.remove_cell(edit self, id: CellId) fails Refusal {
 }
 
 // Returns when the cell was last scanned, or none if there's no such cell.
-export fn Chooser.last_scan(self, id: CellId) -> Moment? { @tracks.get(id)?.last_scan }
+export fn Chooser.last_scan(self, id: CellId) -> Moment? {
+  claim if @tracks.has(id) { result == @tracks[id].last_scan } else { result is none }
+
+  @tracks.get(id)?.last_scan
+}
 
 // Returns when the next survey is due, given that the one that was due at `due` ended at `ended`.
 // Surveys that were missed meanwhile aren't made up, since they'd all show the same sky.
@@ -296,4 +318,8 @@ fn Chooser.departure(self, from: Pointing) -> Moment {
   @survey_due - @settings.antenna.travel_time(from, @survey[0].start())
 }
 
-fn Chooser.is_past(self, time: Moment) -> Bool { @latest_time is some(latest) and time < latest }
+fn Chooser.is_past(self, time: Moment) -> Bool {
+  claim result == (time < (@latest_time else time))
+
+  @latest_time is some(latest) and time < latest
+}

@@ -27,6 +27,10 @@ pub spec fn keeps_others(before: Tracks, after: Tracks, changed: [CellId]) -> Bo
   every id: CellId { changed.has(id) or after.get(id) == before.get(id) }
 }
 
+pub spec fn keeps_cells(before: Tracks, after: Tracks) -> Bool {
+  every id: CellId { after.get(id)?.cell == before.get(id)?.cell }
+}
+
 pub spec fn keeps_scan_times(before: Tracks, after: Tracks) -> Bool {
   every id: CellId { after.get(id)?.last_scan == before.get(id)?.last_scan }
 }

@@ -43,9 +43,18 @@ pub data Detection {
   growth: Int,
 }
 
+pub spec fn is_as_reported(cell: Cell, detection: Detection) -> Bool {
+  cell.id == detection.id
+    and cell.azimuths.start == detection.start % 36_000
+    and cell.azimuths.width == detection.width
+    and cell.top == detection.top
+    and cell.growth == detection.growth
+}
+
 pub fn Detection.checked(self) -> Cell? {
   claim (result is not none)
     == (0 <= @start <= 36_000 and 0 <= @width <= 36_000 and -9_000 <= @top <= 9_000)
+  claim if result is some(cell) { is_as_reported(cell, self) }
 
   azimuths = Arc { start: try checked_azimuth(@start), width: try Width.of(@width) }
   Cell { id: @id, azimuths, top: try Elevation.of(@top), growth: @growth }

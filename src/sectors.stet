@@ -1,6 +1,6 @@
 // Combines neighboring cells into sectors.
 
-import ./cells { Cell, Tracks, keeps_scan_times }
+import ./cells { Cell, Tracks, keeps_cells, keeps_scan_times }
 import ./scans { Pattern }
 import ./sky { Arc, Elevation, Width, Zone, clockwise_angle, full_turn, open_arcs }
 
@@ -65,7 +65,7 @@ pub fn is_visible(cell: Cell, tilts: [Elevation], zones: [Zone]) -> Bool {
 
 // Notes which cells will count as scanned if a scan of the sector, which is beginning, is finished.
 pub fn Sector.mark_targets(self, edit tracks: Tracks, tilts: [Elevation], zones: [Zone]) {
-  claim keeps_scan_times(old tracks, tracks)
+  claim keeps_cells(old tracks, tracks) and keeps_scan_times(old tracks, tracks)
 
   for _, edit track in tracks {
     track.is_target = @takes_in(track.cell, tilts) and is_visible(track.cell, tilts, zones)
