@@ -6,6 +6,7 @@ must not panic
 import ./src/antenna { Pointing, Sweep }
 import ./src/cells { CellId, Track, Tracks, keeps_cells, keeps_others, keeps_scan_times }
 import ./src/choice { Opening, best_scan, ends_in_time }
+import ./src/physics { can_travel }
 import ./src/reports { Detection, Position, Refusal, is_as_reported }
 import ./src/scans {
   Pattern, allowed_sweep_is_safe, is_allowed, is_whole_sky, never_points_into, plan_survey,
@@ -31,6 +32,7 @@ pub type Chooser {
   remaining: List<Sweep> = [],
   is_surveying: Bool = false,
   latest_time: Moment? = none,
+  first_survey: ProofOnly<Moment>,
 }
   claim is_sound(@settings)
   claim not @survey.is_empty()
@@ -40,11 +42,15 @@ pub type Chooser {
   claim every sweep in @survey { sweep.speed == @settings.survey.speed }
   claim every sweep in @remaining { sweep.speed == pattern_of(@settings, @is_surveying).speed }
   claim if @is_surveying { not @remaining.is_empty() }
+  // **Schedule.** However many surveys were late or missed, the next is due at a scheduled time.
+  claim is_scheduled(@survey_due, @first_survey, @settings.survey_period)
   claim every id, track in @tracks { track.cell.id == id }
   // No cell was scanned in the future.
   claim every _, track in @tracks { @latest_time is some(latest) and track.last_scan <= latest }
   claim every method {
-    identical(@settings, old @settings) and @survey == old @survey
+    identical(@settings, old @settings)
+      and @survey == old @survey
+      and @first_survey == old @first_survey
   }
   // Only a finished sweep moves a survey along, or the time of the next one.
   claim every method except [finish_sweep] {
@@ -60,6 +66,15 @@ pub type Chooser {
     @latest_time == old @latest_time
   }
 
+// A Moment stops this many microseconds either side of the clock's zero, which is 18,000 years.
+const end_of_time = 1 << 59
+
+spec fn is_scheduled(time: Moment, first: Moment, period: Duration) -> Bool {
+  time >= first
+    and period > 0s
+    and ((time.micros() - first.micros()) % period.micros() == 0 or time.micros() == end_of_time)
+}
+
 spec fn pattern_of(settings: Settings, is_survey: Bool) -> Pattern {
   if is_survey { settings.survey } else { settings.sectors.pattern }
 }
@@ -67,7 +82,21 @@ spec fn pattern_of(settings: Settings, is_survey: Bool) -> Pattern {
 // Makes a chooser whose surveys are due at `first_survey`, and once in each period from then on.
 export fn Chooser.new(settings: Settings, first_survey: Moment) -> Chooser fails BadSettings {
   claim if succeeds {
-    identical(result.settings, settings) and result.survey_due == first_survey
+    identical(result.settings, settings)
+      and result.survey_due == first_survey
+      and result.first_survey == first_survey
+  }
+
+  claim if succeeds {
+    result.tracks.is_empty() and result.remaining.is_empty() and result.latest_time is none
+  }
+
+  // Sound settings are accepted if there's something to survey, and that fits in its period.
+  claim if plan_survey(settings.survey, settings.forbidden) returns sweeps {
+    succeeds
+      == (is_sound(settings)
+        and sweeps.last() is some(last)
+        and settings.antenna.scan_time(last.end(), sweeps) <= settings.survey_period)
   }
 
   if settings.mistake() is some(mistake) { fail mistake }
@@ -78,7 +107,7 @@ export fn Chooser.new(settings: Settings, first_survey: Moment) -> Chooser fails
   // Starting from its own end counts the travel between one survey and the next.
   time = settings.antenna.scan_time(survey[survey.size - 1].end(), survey)
   if time > settings.survey_period { fail :survey_too_long(time) }
-  Chooser { settings, survey, survey_due: first_survey }
+  Chooser { settings, survey, survey_due: first_survey, first_survey: proof_only(first_survey) }
 }
 
 // Returns when the next survey should begin, or when the one that's under way should have.
@@ -310,11 +339,24 @@ fn following_survey(due: Moment, period: Duration, ended: Moment) -> Moment {
   claim if ended < due + period { result == due + period }
   claim min(ended, due + period) <= result <= max(ended, due) + period
 
+  // With the limit above, it's the first scheduled time that's after both.
+  claim is_scheduled(result, due, period)
+  claim result > max(ended, due) or result.micros() == end_of_time
+
   due + max(ended - due, 0s).round_down(period) + period
 }
 
 // Returns when the antenna has to leave `from` to begin the next survey on time.
 fn Chooser.departure(self, from: Pointing) -> Moment {
+  spec allowed = @survey_due.micros() - result.micros()
+
+  // It leaves time to get there and settle, with less than 2 µs to spare.
+  claim if result.micros() > -end_of_time {
+    can_travel(@settings.antenna, from, @survey[0].start(), allowed)
+  }
+
+  claim not can_travel(@settings.antenna, from, @survey[0].start(), allowed - 2)
+
   @survey_due - @settings.antenna.travel_time(from, @survey[0].start())
 }
 

@@ -43,6 +43,14 @@ test "a late survey doesn't shift the schedule, and missed ones aren't made up" 
   expect chooser.survey_due() == at(75m)
 }
 
+test "the schedule counts from the first survey, even before the clock's zero or long after it" {
+  first = at(each(-7s, 7s, 24h * 365 * 10_000 + 7s))
+  (ended, next) = each((-1us, 5m), (5m - 1us, 5m), (5m, 10m), (24h * 365 + 1us, 24h * 365 + 5m))
+  var chooser = Chooser.new(site, first)
+  chooser.run_survey(first + ended)
+  expect chooser.survey_due() == first + next
+}
+
 test "a sweep that wasn't finished is ordered again" {
   var chooser = Chooser.new(site, at(0s))
   first = chooser.next_order(at(0s), home)
