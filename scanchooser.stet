@@ -57,6 +57,10 @@ pub type Chooser {
     @survey_due == old @survey_due
       and if old @is_surveying { @is_surveying and @remaining == old @remaining }
   }
+  // No report about cells drops or skips a sweep.
+  claim every method except [next_order, finish_sweep] {
+    @remaining == old @remaining and @is_surveying == old @is_surveying
+  }
   // Only a report about cells adds one, removes one, or changes its angles or growth.
   claim every method except [report_cell, split_cell, merge_cells, remove_cell] {
     keeps_cells(old @tracks, @tracks)
@@ -132,6 +136,14 @@ export fn Chooser.next_order(edit self, now: Moment, antenna: Position) -> Order
   claim if succeeds and result is :sector(_) and antenna.checked() is some(from) {
     opening = Opening { now, from, survey_due: @survey_due, to: @survey[0].start() }
     ends_in_time(opening, @remaining, @settings.antenna)
+  }
+
+  // **Progress.** A sector scan goes on from its first unfinished sweep for as long as it fits.
+  claim if succeeds and result is not :survey(_) and antenna.checked() is some(from) {
+    opening = Opening { now, from, survey_due: @survey_due, to: @survey[0].start() }
+    if ends_in_time(opening, old @remaining, @settings.antenna) {
+      result is :sector(_) and @remaining == old @remaining and identical(@tracks, old @tracks)
+    }
   }
 
   // The estimates take a sweep's speed on trust, so it has to be one that the motor can reach.

@@ -209,6 +209,15 @@ test "a sector is scanned up to its top, even if a more urgent cell appears mean
   expect chooser.sweep_sector(at(36s)).azimuths.start == 7900
 }
 
+test "a sector scan repeats a sweep that was lost, and goes on after its cell dies" {
+  var chooser = with_two_cells()
+  low = chooser.sweep_sector(at(30s))
+  high = Sweep { ..low, elevation: 300, turn: :anticlockwise }
+  expect chooser.next_order(at(33s), beside_cell_1) == :sector(high)
+  chooser.remove_cell(1)
+  expect chooser.sweep_sector(at(36s)) == high
+}
+
 test "a scan that has fallen behind is dropped, so that the survey is on time" {
   var chooser = with_two_cells()
   _ = chooser.sweep_sector(at(280s))
