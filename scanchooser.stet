@@ -5,7 +5,7 @@ must not panic
 
 import ./src/antenna { Pointing, Sweep }
 import ./src/cells { CellId, Track, Tracks, keeps_cells, keeps_others, keeps_scan_times }
-import ./src/choice { Opening, best_scan, ends_in_time }
+import ./src/choice { Opening, best_scan, ends_in_time, no_cell_fits }
 import ./src/physics { can_travel }
 import ./src/reports { Detection, Position, Refusal, is_as_reported }
 import ./src/scans {
@@ -144,6 +144,12 @@ export fn Chooser.next_order(edit self, now: Moment, antenna: Position) -> Order
     if ends_in_time(opening, old @remaining, @settings.antenna) {
       result is :sector(_) and @remaining == old @remaining and identical(@tracks, old @tracks)
     }
+  }
+
+  // The radar never waits while there's time to scan a cell.
+  claim if succeeds and result is :wait(_) and antenna.checked() is some(from) {
+    opening = Opening { now, from, survey_due: @survey_due, to: @survey[0].start() }
+    no_cell_fits(@tracks, opening, @settings)
   }
 
   // The estimates take a sweep's speed on trust, so it has to be one that the motor can reach.

@@ -1,10 +1,11 @@
 // Picks the sector that's most worth the antenna's time, among those that fit before the survey.
 
 import ./antenna { Antenna, Pointing, Sweep, scan_micros }
-import ./cells { Track, Tracks }
+import ./cells { Cell, Track, Tracks }
 import ./scans { is_allowed, plan }
-import ./sectors { Sector, is_visible, sectors_from, tilts_up_to }
+import ./sectors { Sector, is_in_view, is_visible, lone_sector, sectors_from, tilts_up_to }
 import ./settings { Settings }
+import ./sky { Azimuth, lies_within }
 
 // The time that's free for sector scans. The antenna is at `from` now, and has to be ready at `to`
 // when the survey is due.
@@ -29,6 +30,35 @@ pub fn Opening.fit(self, sweeps: [Sweep], antenna: Antenna) -> Duration? {
   if time + antenna.travel_time(last.end(), @to) < @survey_due - @now { time } else { none }
 }
 
+// Returns the sweeps of a sector's scan, for an antenna that's at `from`.
+fn plan_sector(sector: Sector, settings: Settings, from: Azimuth) -> List<Sweep> {
+  // No time goes on sky that's beside the sector, or above it.
+  claim every sweep in result {
+    lies_within(sweep.azimuths, sector.azimuths)
+      and tilts_up_to(settings.sectors.pattern.tilts, sector.top).has(sweep.elevation)
+  }
+
+  pattern = settings.sectors.pattern
+  tilts = tilts_up_to(pattern.tilts, sector.top)
+  plan(sector.azimuths, tilts, pattern.speed, settings.forbidden, from)
+}
+
+// Whether there's too little time to scan any cell that's in view, even by itself.
+pub spec fn no_cell_fits(tracks: Tracks, opening: Opening, settings: Settings) -> Bool {
+  every _, track in tracks {
+    if is_in_view(track.cell, settings.sectors.pattern.tilts, settings.forbidden) {
+      takes_too_long(track.cell, opening, settings)
+    }
+  }
+}
+
+spec fn takes_too_long(cell: Cell, opening: Opening, settings: Settings) -> Bool {
+  sector = lone_sector(cell, settings.sectors.margin)
+  if plan_sector(sector, settings, opening.from.azimuth) returns sweeps {
+    not ends_in_time(opening, sweeps, settings.antenna)
+  }
+}
+
 // Returns the scan that relieves the most urgency for each second that it takes, travel included.
 pub fn best_scan(tracks: Tracks, opening: Opening, settings: Settings) -> SectorScan? {
   claim if result is some(scan) {
@@ -40,6 +70,8 @@ pub fn best_scan(tracks: Tracks, opening: Opening, settings: Settings) -> Sector
     every sweep in scan.sweeps { sweep.speed == settings.sectors.pattern.speed }
   }
 
+  claim if result is none { no_cell_fits(tracks, opening, settings) }
+
   pattern = settings.sectors.pattern
   visible = tracks.values()
     .filter(track => is_visible(track.cell, pattern.tilts, settings.forbidden))
@@ -48,14 +80,21 @@ pub fn best_scan(tracks: Tracks, opening: Opening, settings: Settings) -> Sector
 
   var best: SectorScan? = none, best_score = 0.0
   for first in 0..cells.size {
+    invariant if best is none {
+      every i in 0..first { takes_too_long(cells[i], opening, settings) }
+    }
+
     var relieved = 0.0
     for step, sector in sectors_from(cells, first, settings.sectors) {
+      invariant if best is none and step > 0 { takes_too_long(cells[first], opening, settings) }
+
       relieved += urgency(visible[(first + step) % visible.size], opening.now)
-      tilts = tilts_up_to(pattern.tilts, sector.top)
-      sweeps = plan(sector.azimuths, tilts, pattern.speed, settings.forbidden, opening.from.azimuth)
+      sweeps = plan_sector(sector, settings, opening.from.azimuth)
       time = opening.fit(sweeps, settings.antenna) else continue
       score = relieved / time.float_seconds()
-      if score > best_score { (best, best_score) = (SectorScan { sector, sweeps }, score) }
+      if best is none or score > best_score {
+        (best, best_score) = (SectorScan { sector, sweeps }, score)
+      }
     }
   }
 

@@ -2,7 +2,8 @@
 
 import ./antenna { Pointing, Speed, Sweep, beam_azimuth, separation }
 import ./sky {
-  Arc, Azimuth, Elevation, Zone, any_covers, covers, full_turn, is_forbidden, open_arcs,
+  Arc, Azimuth, Elevation, Zone, any_covers, covers, full_turn, is_forbidden, lies_within,
+  open_arcs,
 }
 
 pub data Pattern {
@@ -51,6 +52,8 @@ pub fn plan(
 ) -> List<Sweep> {
   claim every sweep in result { is_allowed(sweep, zones) }
   claim every sweep in result { sweep.speed == speed and tilts.has(sweep.elevation) }
+  claim every sweep in result { lies_within(sweep.azimuths, arc) }
+  claim if zones.is_empty() { result.size == tilts.size }
   claim every tilt in tilts {
     every azimuth in 0..full_turn {
       if covers(arc, azimuth) and not is_forbidden(zones, azimuth, tilt) {

@@ -2,7 +2,7 @@
 
 import ./cells { Cell, Tracks, keeps_cells, keeps_scan_times }
 import ./scans { Pattern }
-import ./sky { Arc, Elevation, Width, Zone, clockwise_angle, full_turn, open_arcs }
+import ./sky { Arc, Elevation, Width, Zone, clockwise_angle, full_turn, is_partly_open, open_arcs }
 
 pub data SectorRules {
   pattern: Pattern,
@@ -18,12 +18,22 @@ pub data Sector { azimuths: Arc, top: Elevation }
 
 pub const whole_sky = Sector { azimuths: Arc { start: 0, width: full_turn }, top: 9_000 }
 
+// The sector that has just this cell in it.
+pub spec fn lone_sector(cell: Cell, margin: Width) -> Sector {
+  start = (cell.azimuths.start - margin).floor_mod(full_turn)
+  Sector {
+    azimuths: Arc { start, width: min(cell.azimuths.width + 2 * margin, full_turn) },
+    top: cell.top,
+  }
+}
+
 // Returns the sector of `cells[first]` alone, then of that cell and its next neighbor clockwise,
 // and so on until a gap or the width limit. The cells have to be in order of their starting
 // azimuths.
 pub fn sectors_from(cells: [Cell], first: Size, rules: SectorRules) -> List<Sector> {
   require first < cells.size
   claim 1 <= result.size <= cells.size
+  claim result[0] == lone_sector(cells[first], rules.margin)
 
   start = cells[first].azimuths.start
   var width: Width = cells[first].azimuths.width, top: Elevation = cells[first].top
@@ -42,8 +52,16 @@ pub fn sectors_from(cells: [Cell], first: Size, rules: SectorRules) -> List<Sect
   sectors
 }
 
+// A scan has to go on to `tilts[index]` if none of the tilts before it has reached `top`.
+pub spec fn is_needed(tilts: [Elevation], index: Int, top: Int) -> Bool {
+  every earlier, tilt in tilts { earlier >= index or tilt < top }
+}
+
 // Returns the tilts up to the first that's at or above `top`, or all of them if none is.
 pub fn tilts_up_to(tilts: [Elevation], top: Elevation) -> [Elevation] {
+  claim result.is_prefix_of(tilts)
+  claim every index in 0..tilts.size { (index < result.size) == is_needed(tilts, index, top) }
+
   highest = tilts.find_where(tilt => tilt >= top) else return tilts
   tilts[..highest + 1]
 }
@@ -55,9 +73,17 @@ pub fn Sector.takes_in(self, cell: Cell, tilts: [Elevation]) -> Bool {
     and tilts_up_to(tilts, cell.top).size <= tilts_up_to(tilts, @top).size
 }
 
-// Returns whether any of the cell can be swept. A tilt that passes over its top doesn't count,
-// unless there's none lower.
+// Whether any of the cell can be swept. A tilt that passes over its top doesn't count, unless
+// there's none lower.
+pub spec fn is_in_view(cell: Cell, tilts: [Elevation], zones: [Zone]) -> Bool {
+  any tilt in tilts {
+    (tilt <= cell.top or tilt <= tilts[0]) and is_partly_open(cell.azimuths, tilt, zones)
+  }
+}
+
 pub fn is_visible(cell: Cell, tilts: [Elevation], zones: [Zone]) -> Bool {
+  claim result == is_in_view(cell, tilts, zones)
+
   tilts.any(
     tilt => tilt <= max(cell.top, tilts[0]) and not open_arcs(cell.azimuths, tilt, zones).is_empty()
   )

@@ -34,6 +34,18 @@ pub spec fn any_covers(arcs: [Arc], azimuth: Int) -> Bool {
   any arc in arcs { covers(arc, azimuth) }
 }
 
+pub spec fn lies_within(inner: Arc, outer: Arc) -> Bool {
+  every azimuth in 0..full_turn {
+    if covers(inner, azimuth) { covers(outer, azimuth) }
+  }
+}
+
+pub spec fn is_partly_open(arc: Arc, elevation: Int, zones: [Zone]) -> Bool {
+  any azimuth in 0..full_turn {
+    covers(arc, azimuth) and not is_forbidden(zones, azimuth, elevation)
+  }
+}
+
 // Returns the azimuth that's `angle` clockwise from `from`.
 pub fn turned(from: Azimuth, angle: i32) -> Azimuth { (from + angle).floor_mod(full_turn) }
 
@@ -45,11 +57,7 @@ pub fn clockwise_angle(from: Azimuth, to: Azimuth) -> Azimuth {
 pub fn Arc.end(self) -> Azimuth { turned(@start, i32(@width)) }
 
 pub fn Arc.contains(self, inner: Arc) -> Bool {
-  claim if result {
-    every azimuth in 0..full_turn {
-      if covers(inner, azimuth) { covers(self, azimuth) }
-    }
-  }
+  claim if result { lies_within(inner, self) }
 
   @width == full_turn or clockwise_angle(@start, inner.start) + inner.width <= @width
 }
@@ -91,6 +99,10 @@ pub fn open_arcs(arc: Arc, elevation: Elevation, zones: [Zone]) -> List<Arc> {
   claim every azimuth in 0..full_turn {
     any_covers(result, azimuth)
       == (covers(arc, azimuth) and not is_forbidden(zones, azimuth, elevation))
+  }
+
+  claim result.is_empty() == not is_partly_open(arc, elevation, zones) by {
+    prove if not result.is_empty() { any_covers(result, result[0].start) }
   }
 
   var pieces: List<Arc> = [arc]
