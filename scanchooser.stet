@@ -11,7 +11,7 @@ import ./src/reports { Detection, Position, Refusal, is_as_reported }
 import ./src/scans {
   Pattern, allowed_sweep_is_safe, is_allowed, is_whole_sky, never_points_into, plan_survey,
 }
-import ./src/sectors { whole_sky }
+import ./src/sectors { are_marked_for, is_in_view, whole_sky }
 import ./src/settings { BadSettings, Settings, is_sound }
 
 pub type Order =
@@ -172,6 +172,28 @@ export fn Chooser.next_order(edit self, now: Moment, antenna: Position) -> Order
     until == @departure(from) and @remaining.is_empty()
   }
 
+  // **Targets.** A survey's are all the cells that are in view when it begins.
+  claim if succeeds and result is :survey(_) and not old @is_surveying {
+    every _, track in @tracks {
+      track.is_target == is_in_view(track.cell, @settings.survey.tilts, @settings.forbidden)
+    }
+  }
+
+  claim if old @is_surveying { identical(@tracks, old @tracks) }
+
+  // A new sector scan's are those of them that its sector holds, and there's at least one.
+  claim if succeeds and result is :sector(_) and antenna.checked() is some(from) {
+    opening = Opening { now, from, survey_due: @survey_due, to: @survey[0].start() }
+    if not ends_in_time(opening, old @remaining, @settings.antenna) {
+      best_scan(old @tracks, opening, @settings) is some(scan)
+        and @remaining == scan.sweeps
+        and are_marked_for(
+          scan.sector, @tracks, @settings.sectors.pattern.tilts, @settings.forbidden,
+        )
+        and any _, track in @tracks { track.is_target }
+    }
+  }
+
   // **Scan times.** Ordering a scan, or dropping one, doesn't count as scanning anything.
   claim keeps_scan_times(old @tracks, @tracks)
 
@@ -221,6 +243,8 @@ export fn Chooser.finish_sweep(edit self, now: Moment, sweep: Sweep) fails Refus
     @last_scan(id) == if is_scanned { now } else { track.last_scan }
   }
 
+  claim if not @remaining.is_empty() { identical(@tracks, old @tracks) }
+
   if @is_past(now) { fail :time_went_back }
   if @remaining.first() != sweep { fail :not_ordered }
   @latest_time = now
@@ -246,6 +270,11 @@ export fn Chooser.report_cell(edit self, now: Moment, detection: Detection) fail
   claim if succeeds { is_as_reported(@tracks[detection.id].cell, detection) }
   claim if succeeds {
     @last_scan(detection.id) == ((old self).last_scan(detection.id) else now)
+  }
+
+  // **Targets.** A known cell stays as it was, and a new one isn't a target.
+  claim if succeeds {
+    @tracks[detection.id].is_target == ((old @tracks).get(detection.id)?.is_target else false)
   }
 
   claim keeps_others(old @tracks, @tracks, [detection.id])
@@ -281,6 +310,11 @@ export fn Chooser.split_cell(edit self, parent: CellId, first: Detection, second
     every part in [first, second] { is_as_reported(@tracks[part.id].cell, part) }
   }
 
+  // **Targets.** Both parts are targets if the cell was one.
+  claim if succeeds {
+    every id in [first.id, second.id] { @tracks[id].is_target == (old @tracks)[parent].is_target }
+  }
+
   claim keeps_others(old @tracks, @tracks, [parent, first.id, second.id])
 
   first_cell = first.checked() else fail :bad_angle
@@ -314,6 +348,12 @@ export fn Chooser.merge_cells(edit self, first: CellId, second: CellId, merged: 
   }
 
   claim if succeeds { is_as_reported(@tracks[merged.id].cell, merged) }
+
+  // **Targets.** It's a target only if both cells were.
+  claim if succeeds {
+    @tracks[merged.id].is_target == every id in [first, second] { (old @tracks)[id].is_target }
+  }
+
   claim keeps_others(old @tracks, @tracks, [first, second, merged.id])
 
   cell = merged.checked() else fail :bad_angle

@@ -3,7 +3,9 @@
 import ./antenna { Antenna, Pointing, Sweep, scan_micros }
 import ./cells { Cell, Track, Tracks }
 import ./scans { is_allowed, plan }
-import ./sectors { Sector, is_in_view, is_visible, lone_sector, sectors_from, tilts_up_to }
+import ./sectors {
+  Sector, counts_for, is_in_view, is_visible, lone_sector, sectors_from, tilts_up_to,
+}
 import ./settings { Settings }
 import ./sky { Azimuth, lies_within }
 
@@ -70,6 +72,12 @@ pub fn best_scan(tracks: Tracks, opening: Opening, settings: Settings) -> Sector
     every sweep in scan.sweeps { sweep.speed == settings.sectors.pattern.speed }
   }
 
+  claim if result is some(scan) {
+    any _, track in tracks {
+      counts_for(scan.sector, track.cell, settings.sectors.pattern.tilts, settings.forbidden)
+    }
+  }
+
   claim if result is none { no_cell_fits(tracks, opening, settings) }
 
   pattern = settings.sectors.pattern
@@ -87,6 +95,11 @@ pub fn best_scan(tracks: Tracks, opening: Opening, settings: Settings) -> Sector
     var relieved = 0.0
     for step, sector in sectors_from(cells, first, settings.sectors) {
       invariant if best is none and step > 0 { takes_too_long(cells[first], opening, settings) }
+
+      prove counts_for(sector, cells[first], pattern.tilts, settings.forbidden)
+      prove any _, track in tracks {
+        counts_for(sector, track.cell, pattern.tilts, settings.forbidden)
+      }
 
       relieved += urgency(visible[(first + step) % visible.size], opening.now)
       sweeps = plan_sector(sector, settings, opening.from.azimuth)

@@ -2,7 +2,9 @@
 
 import ./cells { Cell, Tracks, keeps_cells, keeps_scan_times }
 import ./scans { Pattern }
-import ./sky { Arc, Elevation, Width, Zone, clockwise_angle, full_turn, is_partly_open, open_arcs }
+import ./sky {
+  Arc, Elevation, Width, Zone, clockwise_angle, full_turn, is_partly_open, lies_within, open_arcs,
+}
 
 pub data SectorRules {
   pattern: Pattern,
@@ -27,6 +29,10 @@ pub spec fn lone_sector(cell: Cell, margin: Width) -> Sector {
   }
 }
 
+spec fn encloses(sector: Sector, cell: Cell) -> Bool {
+  sector.azimuths.contains(cell.azimuths) and sector.top >= cell.top
+}
+
 // Returns the sector of `cells[first]` alone, then of that cell and its next neighbor clockwise,
 // and so on until a gap or the width limit. The cells have to be in order of their starting
 // azimuths.
@@ -34,11 +40,15 @@ pub fn sectors_from(cells: [Cell], first: Size, rules: SectorRules) -> List<Sect
   require first < cells.size
   claim 1 <= result.size <= cells.size
   claim result[0] == lone_sector(cells[first], rules.margin)
+  claim every sector in result { encloses(sector, cells[first]) }
 
   start = cells[first].azimuths.start
   var width: Width = cells[first].azimuths.width, top: Elevation = cells[first].top
   var sectors: List<Sector> = [Sector { azimuths: Arc { start, width }.widened(rules.margin), top }]
   for step in 1..cells.size {
+    invariant width >= cells[first].azimuths.width and top >= cells[first].top
+    invariant every sector in sectors { encloses(sector, cells[first]) }
+
     cell = cells[(first + step) % cells.size]
     offset = clockwise_angle(start, cell.azimuths.start)
     reach = max(width, offset + cell.azimuths.width)
@@ -66,9 +76,17 @@ pub fn tilts_up_to(tilts: [Elevation], top: Elevation) -> [Elevation] {
   tilts[..highest + 1]
 }
 
+spec fn holds(sector: Sector, cell: Cell, tilts: [Elevation]) -> Bool {
+  sector.azimuths.contains(cell.azimuths) and every index in 0..tilts.size {
+    if is_needed(tilts, index, cell.top) { is_needed(tilts, index, sector.top) }
+  }
+}
+
 // Returns whether a scan of the sector takes in the cell's whole width and height, apart from
 // what's forbidden.
 pub fn Sector.takes_in(self, cell: Cell, tilts: [Elevation]) -> Bool {
+  claim result == holds(self, cell, tilts)
+
   @azimuths.contains(cell.azimuths)
     and tilts_up_to(tilts, cell.top).size <= tilts_up_to(tilts, @top).size
 }
@@ -89,9 +107,25 @@ pub fn is_visible(cell: Cell, tilts: [Elevation], zones: [Zone]) -> Bool {
   )
 }
 
+pub spec fn counts_for(sector: Sector, cell: Cell, tilts: [Elevation], zones: [Zone]) -> Bool {
+  holds(sector, cell, tilts) and is_in_view(cell, tilts, zones)
+}
+
+pub spec fn are_marked_for(
+  sector: Sector,
+  tracks: Tracks,
+  tilts: [Elevation],
+  zones: [Zone],
+) -> Bool {
+  every _, track in tracks {
+    track.is_target == counts_for(sector, track.cell, tilts, zones)
+  }
+}
+
 // Notes which cells will count as scanned if a scan of the sector, which is beginning, is finished.
 pub fn Sector.mark_targets(self, edit tracks: Tracks, tilts: [Elevation], zones: [Zone]) {
   claim keeps_cells(old tracks, tracks) and keeps_scan_times(old tracks, tracks)
+  claim are_marked_for(self, tracks, tilts, zones)
 
   for _, edit track in tracks {
     track.is_target = @takes_in(track.cell, tilts) and is_visible(track.cell, tilts, zones)

@@ -59,6 +59,14 @@ pub fn Arc.end(self) -> Azimuth { turned(@start, i32(@width)) }
 pub fn Arc.contains(self, inner: Arc) -> Bool {
   claim if result { lies_within(inner, self) }
 
+  // An arc that's one step short of a circle has every azimuth, but no arc that crosses its gap.
+  claim if lies_within(inner, self) and @width != full_turn - 1 { result } by {
+    prove covers(inner, inner.start)
+    prove if not result and covers(self, inner.start) {
+      covers(inner, (@start + @width + 1) % full_turn)
+    }
+  }
+
   @width == full_turn or clockwise_angle(@start, inner.start) + inner.width <= @width
 }
 
