@@ -11,7 +11,7 @@ import ./src/reports { Detection, Position, Refusal, is_as_reported }
 import ./src/scans {
   Pattern, allowed_sweep_is_safe, is_allowed, is_whole_sky, never_points_into, plan_survey,
 }
-import ./src/sectors { are_marked_for, is_in_view, whole_sky }
+import ./src/sectors { are_marked_for, is_in_view, is_scanned_by, whole_sky }
 import ./src/settings { BadSettings, Settings, is_sound }
 
 pub type Order =
@@ -30,6 +30,8 @@ pub type Chooser {
   tracks: Tracks = Map(),
   // The unfinished sweeps of the scan that's under way.
   remaining: List<Sweep> = [],
+  // The sweeps of the latest scan that have been reported as finished.
+  finished: ProofOnly<List<Sweep>> = proof_only([]),
   is_surveying: Bool = false,
   latest_time: Moment? = none,
   first_survey: ProofOnly<Moment>,
@@ -44,6 +46,13 @@ pub type Chooser {
   claim if @is_surveying { not @remaining.is_empty() }
   // **Schedule.** However many surveys were late or missed, the next is due at a scheduled time.
   claim is_scheduled(@survey_due, @first_survey, @settings.survey_period)
+  // **Targets.** The scan that's under way passes over each of them, if it's run to its end.
+  claim every _, track in @tracks {
+    if track.is_target and not @remaining.is_empty() {
+      tilts = pattern_of(@settings, @is_surveying).tilts
+      is_scanned_by(@finished + @remaining, track.origins, tilts, @settings.forbidden)
+    }
+  }
   claim every id, track in @tracks { track.cell.id == id }
   // No cell was scanned in the future.
   claim every _, track in @tracks { @latest_time is some(latest) and track.last_scan <= latest }
@@ -59,7 +68,9 @@ pub type Chooser {
   }
   // No report about cells drops or skips a sweep.
   claim every method except [next_order, finish_sweep] {
-    @remaining == old @remaining and @is_surveying == old @is_surveying
+    @remaining == old @remaining
+      and @finished == old @finished
+      and @is_surveying == old @is_surveying
   }
   // Only a report about cells adds one, removes one, or changes its angles or growth.
   claim every method except [report_cell, split_cell, merge_cells, remove_cell] {
@@ -194,6 +205,14 @@ export fn Chooser.next_order(edit self, now: Moment, antenna: Position) -> Order
     }
   }
 
+  // A scan that's beginning takes no credit for an earlier one's sweeps, or its view of the cells.
+  claim if succeeds and result is not :wait(_) {
+    (@finished == old @finished
+        and @remaining == old @remaining
+        and identical(@tracks, old @tracks))
+      or (@finished.is_empty() and every _, track in @tracks { track.origins == [track.cell] })
+  }
+
   // **Scan times.** Ordering a scan, or dropping one, doesn't count as scanning anything.
   claim keeps_scan_times(old @tracks, @tracks)
 
@@ -205,7 +224,7 @@ export fn Chooser.next_order(edit self, now: Moment, antenna: Position) -> Order
   departure = @departure(from)
   if now >= departure {
     whole_sky.mark_targets(edit @tracks, @settings.survey.tilts, @settings.forbidden)
-    @remaining = @survey
+    (@finished, @remaining) = (proof_only([]), @survey)
     @is_surveying = true
     return :survey(@remaining[0])
   }
@@ -217,7 +236,7 @@ export fn Chooser.next_order(edit self, now: Moment, antenna: Position) -> Order
   @remaining.clear()
   scan = best_scan(@tracks, opening, @settings) else return :wait(departure)
   scan.sector.mark_targets(edit @tracks, @settings.sectors.pattern.tilts, @settings.forbidden)
-  @remaining = scan.sweeps
+  (@finished, @remaining) = (proof_only([]), scan.sweeps)
   :sector(@remaining[0])
 }
 
@@ -245,10 +264,21 @@ export fn Chooser.finish_sweep(edit self, now: Moment, sweep: Sweep) fails Refus
 
   claim if not @remaining.is_empty() { identical(@tracks, old @tracks) }
 
+  // No cell counts as scanned unless finished sweeps passed over it, as it was when they began.
+  claim if succeeds { @finished == old @finished + [sweep] }
+  claim every id, track in old @tracks {
+    if @last_scan(id) != track.last_scan {
+      tilts = pattern_of(@settings, old @is_surveying).tilts
+      is_scanned_by(@finished, track.origins, tilts, @settings.forbidden)
+    }
+  }
+
   if @is_past(now) { fail :time_went_back }
   if @remaining.first() != sweep { fail :not_ordered }
   @latest_time = now
   _ = @remaining.remove(0)
+  @finished = proof_only(@finished + [sweep])
+  prove @finished + @remaining == old @finished + old @remaining
   if not @remaining.is_empty() { return }
 
   for _, edit track in @tracks {
@@ -277,12 +307,22 @@ export fn Chooser.report_cell(edit self, now: Moment, detection: Detection) fail
     @tracks[detection.id].is_target == ((old @tracks).get(detection.id)?.is_target else false)
   }
 
+  claim if succeeds {
+    track = @tracks[detection.id]
+    if (old @tracks).get(detection.id) is some(known) {
+      track.origins == known.origins
+    } else {
+      track.origins == [track.cell]
+    }
+  }
+
   claim keeps_others(old @tracks, @tracks, [detection.id])
 
   cell = detection.checked() else fail :bad_angle
   if @is_past(now) { fail :time_went_back }
   @latest_time = now
-  @tracks.get_or_insert(cell.id, Track { cell, last_scan: now }).cell = cell
+  @tracks.get_or_insert(cell.id, Track { cell, last_scan: now, origins: proof_only([cell]) }).cell =
+    cell
 }
 
 // Reports that a cell has split in two. Both parts inherit its last scan time, and one of them may
@@ -312,7 +352,10 @@ export fn Chooser.split_cell(edit self, parent: CellId, first: Detection, second
 
   // **Targets.** Both parts are targets if the cell was one.
   claim if succeeds {
-    every id in [first.id, second.id] { @tracks[id].is_target == (old @tracks)[parent].is_target }
+    every id in [first.id, second.id] {
+      @tracks[id].is_target == (old @tracks)[parent].is_target
+        and @tracks[id].origins == (old @tracks)[parent].origins
+    }
   }
 
   claim keeps_others(old @tracks, @tracks, [parent, first.id, second.id])
@@ -354,6 +397,10 @@ export fn Chooser.merge_cells(edit self, first: CellId, second: CellId, merged: 
     @tracks[merged.id].is_target == every id in [first, second] { (old @tracks)[id].is_target }
   }
 
+  claim if succeeds {
+    @tracks[merged.id].origins == (old @tracks)[first].origins + (old @tracks)[second].origins
+  }
+
   claim keeps_others(old @tracks, @tracks, [first, second, merged.id])
 
   cell = merged.checked() else fail :bad_angle
@@ -366,6 +413,7 @@ export fn Chooser.merge_cells(edit self, first: CellId, second: CellId, merged: 
     cell,
     last_scan: min(first_track.last_scan, second_track.last_scan),
     is_target: first_track.is_target and second_track.is_target,
+    origins: proof_only(first_track.origins + second_track.origins),
   }
 
   @tracks.swap_remove(first)

@@ -19,12 +19,15 @@ pub data Track {
   // Whether the latest scan took in the cell when it began. It's settled then, since a cell that
   // outgrew every scan of it would otherwise never count as scanned, and would hog the radar.
   is_target: Bool = false,
+  // What the cell was when the latest scan began: itself, or the cells that it has since come from
+  // by splits and mergers. For one that appeared after that, it's what was first reported.
+  origins: ProofOnly<List<Cell>> = proof_only([]),
 }
 
 pub type Tracks = Map<CellId, Track>
 
 pub spec fn keeps_others(before: Tracks, after: Tracks, changed: [CellId]) -> Bool {
-  every id: CellId { changed.has(id) or after.get(id) == before.get(id) }
+  every id: CellId { changed.has(id) or identical(after.get(id), before.get(id)) }
 }
 
 pub spec fn keeps_cells(before: Tracks, after: Tracks) -> Bool {

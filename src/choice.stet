@@ -4,7 +4,7 @@ import ./antenna { Antenna, Pointing, Sweep, scan_micros }
 import ./cells { Cell, Track, Tracks }
 import ./scans { is_allowed, plan }
 import ./sectors {
-  Sector, counts_for, is_in_view, is_visible, lone_sector, sectors_from, tilts_up_to,
+  Sector, counts_for, is_in_view, is_swept, is_visible, lone_sector, sectors_from, tilts_up_to,
 }
 import ./settings { Settings }
 import ./sky { Azimuth, lies_within }
@@ -34,6 +34,10 @@ pub fn Opening.fit(self, sweeps: [Sweep], antenna: Antenna) -> Duration? {
 
 // Returns the sweeps of a sector's scan, for an antenna that's at `from`.
 fn plan_sector(sector: Sector, settings: Settings, from: Azimuth) -> List<Sweep> {
+  claim is_swept(
+    sector.azimuths, sector.top, result, settings.sectors.pattern.tilts, settings.forbidden,
+  )
+
   // No time goes on sky that's beside the sector, or above it.
   claim every sweep in result {
     lies_within(sweep.azimuths, sector.azimuths)
@@ -76,6 +80,12 @@ pub fn best_scan(tracks: Tracks, opening: Opening, settings: Settings) -> Sector
     any _, track in tracks {
       counts_for(scan.sector, track.cell, settings.sectors.pattern.tilts, settings.forbidden)
     }
+  }
+
+  claim if result is some(SectorScan { sector, sweeps }) {
+    is_swept(
+      sector.azimuths, sector.top, sweeps, settings.sectors.pattern.tilts, settings.forbidden,
+    )
   }
 
   claim if result is none { no_cell_fits(tracks, opening, settings) }

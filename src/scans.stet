@@ -42,6 +42,14 @@ pub spec fn passes_over(sweeps: [Sweep], azimuth: Int, elevation: Int) -> Bool {
   }
 }
 
+pub spec fn sweeps_across(sweeps: [Sweep], arc: Arc, tilt: Int, zones: [Zone]) -> Bool {
+  every azimuth in 0..full_turn {
+    if covers(arc, azimuth) and not is_forbidden(zones, azimuth, tilt) {
+      passes_over(sweeps, azimuth, tilt)
+    }
+  }
+}
+
 // Returns sweeps over all of `arc` that's allowed at each tilt, for an antenna that's at `from`.
 pub fn plan(
   arc: Arc,
@@ -54,13 +62,7 @@ pub fn plan(
   claim every sweep in result { sweep.speed == speed and tilts.has(sweep.elevation) }
   claim every sweep in result { lies_within(sweep.azimuths, arc) }
   claim if zones.is_empty() { result.size == tilts.size }
-  claim every tilt in tilts {
-    every azimuth in 0..full_turn {
-      if covers(arc, azimuth) and not is_forbidden(zones, azimuth, tilt) {
-        passes_over(result, azimuth, tilt)
-      }
-    }
-  }
+  claim every tilt in tilts { sweeps_across(result, arc, tilt, zones) }
 
   var sweeps = List<Sweep>()
   for tilt in tilts {

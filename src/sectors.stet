@@ -1,7 +1,8 @@
 // Combines neighboring cells into sectors.
 
+import ./antenna { Sweep }
 import ./cells { Cell, Tracks, keeps_cells, keeps_scan_times }
-import ./scans { Pattern }
+import ./scans { Pattern, sweeps_across }
 import ./sky {
   Arc, Elevation, Width, Zone, clockwise_angle, full_turn, is_partly_open, lies_within, open_arcs,
 }
@@ -111,6 +112,20 @@ pub spec fn counts_for(sector: Sector, cell: Cell, tilts: [Elevation], zones: [Z
   holds(sector, cell, tilts) and is_in_view(cell, tilts, zones)
 }
 
+// Whether the beam passes over every allowed azimuth of the arc, at each tilt up to the first that
+// reaches `top`.
+pub spec fn is_swept(
+  arc: Arc,
+  top: Int,
+  sweeps: [Sweep],
+  tilts: [Elevation],
+  zones: [Zone],
+) -> Bool {
+  every index, tilt in tilts {
+    if is_needed(tilts, index, top) { sweeps_across(sweeps, arc, tilt, zones) }
+  }
+}
+
 pub spec fn are_marked_for(
   sector: Sector,
   tracks: Tracks,
@@ -122,12 +137,26 @@ pub spec fn are_marked_for(
   }
 }
 
+// Whether all that a cell has come from was in view, and is swept.
+pub spec fn is_scanned_by(
+  sweeps: [Sweep],
+  origins: [Cell],
+  tilts: [Elevation],
+  zones: [Zone],
+) -> Bool {
+  not origins.is_empty() and every cell in origins {
+    is_in_view(cell, tilts, zones) and is_swept(cell.azimuths, cell.top, sweeps, tilts, zones)
+  }
+}
+
 // Notes which cells will count as scanned if a scan of the sector, which is beginning, is finished.
 pub fn Sector.mark_targets(self, edit tracks: Tracks, tilts: [Elevation], zones: [Zone]) {
   claim keeps_cells(old tracks, tracks) and keeps_scan_times(old tracks, tracks)
   claim are_marked_for(self, tracks, tilts, zones)
+  claim every _, track in tracks { track.origins == [track.cell] }
 
   for _, edit track in tracks {
     track.is_target = @takes_in(track.cell, tilts) and is_visible(track.cell, tilts, zones)
+    track.origins = proof_only([track.cell])
   }
 }
