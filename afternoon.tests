@@ -2,7 +2,7 @@
 
 import ./scanchooser { Chooser }
 import ./site { at, site }
-import ./src/antenna { Pointing, Sweep }
+import ./src/antenna { Antenna, Axis, Pointing, Sweep }
 import ./src/reports { Detection, Position }
 import ./src/scans { Pattern }
 import ./src/settings { Settings }
@@ -16,6 +16,23 @@ data Storm { place: Place, width: Sixth, top: Sixth, growth: Sixth }
 
 // It stays under the top tilt, so there's always something to survey.
 data Obstacle { place: Place, width: Place, is_tall: Bool }
+
+// Either motor may be the slower one, and either may spend most of a move on its ramps.
+data Pedestal { speeds: [Sixth; 2], accelerations: [Sixth; 2], settling: Sixth }
+
+fn Pedestal.antenna(self) -> Antenna {
+  Antenna {
+    azimuth: Axis {
+      top_speed: i32(2000 + @speeds[0] * 1300),
+      acceleration: i32(400 + @accelerations[0] * 900),
+    },
+    elevation: Axis {
+      top_speed: i32(70 + @speeds[1] * 300),
+      acceleration: i32(30 + @accelerations[1] * 400),
+    },
+    settling: 100ms + @settling * 400ms,
+  }
+}
 
 fn Storm.detection(self, id: Int) -> Detection {
   Detection {
@@ -53,7 +70,14 @@ fn open_directions(cell: Detection, settings: Settings) -> List<(Int, Int)> {
   directions
 }
 
-// A control program whose antenna takes just the time that's estimated.
+// Returns how long a motor really takes. It speeds up, cruises if there's room, and brakes.
+fn move_time(angle: Int, speed: Int, acceleration: Int) -> Duration {
+  ramp = min(F64(speed * speed) / F64(2 * acceleration), F64(angle) / 2.0)
+  seconds = 2.0 * (2.0 * ramp / F64(acceleration)).sqrt() + (F64(angle) - 2.0 * ramp) / F64(speed)
+  ((seconds * 1e6).round().to_int() else panic("a move takes forever")) * 1us
+}
+
+// A control program whose antenna moves by physics of its own, and not by the library's estimates.
 type Radar {
   settings: Settings,
   chooser: Chooser,
@@ -67,9 +91,10 @@ type Radar {
   sector_visits: Set<u64> = Set(),
 }
 
-fn Radar.new(storms: [Storm], obstacles: [Obstacle]) -> Radar {
+fn Radar.new(storms: [Storm], obstacles: [Obstacle], antenna: Antenna) -> Radar {
   settings = Settings {
     ..site,
+    antenna,
     forbidden: obstacles.map(obstacle => obstacle.zone()),
     survey: Pattern { ..site.sectors.pattern, speed: 2000 },
   }
@@ -100,14 +125,39 @@ fn Radar.obey(edit self, is_lost: Bool = false) {
   }
 
   due = @chooser.survey_due()
-  if order is :survey(_) and not @is_surveying {
+  begins_survey = order is :survey(_) and not @is_surveying
+  if begins_survey {
     @survey_starts.push(@now + @settings.antenna.travel_time(@pointing, sweep.start()))
   }
 
-  @now += @settings.antenna.sweep_time(@pointing, sweep)
-  @pointing = sweep.end()
+  // The antenna gets there as estimated, apart from the estimate's rounding.
+  @travel_to(sweep.start())
+  if begins_survey { expect due - 2us <= @now <= due }
+
+  @run(sweep)
   if not is_lost { @finish(sweep, order is :sector(_)) }
   @is_surveying = order is :survey(_) and @chooser.survey_due() == due
+}
+
+fn Radar.travel_to(edit self, to: Pointing) {
+  Antenna { azimuth, elevation, settling } = @settings.antenna
+  clockwise = (to.azimuth - @pointing.azimuth).floor_mod(full_turn)
+  turning =
+    move_time(min(clockwise, full_turn - clockwise), azimuth.top_speed, azimuth.acceleration)
+  tilting = move_time(
+    (to.elevation - @pointing.elevation).abs(),
+    elevation.top_speed,
+    elevation.acceleration,
+  )
+  @now += max(turning, tilting) + settling
+  @pointing = to
+}
+
+fn Radar.run(edit self, sweep: Sweep) {
+  width = sweep.azimuths.width
+  @now += move_time(width, sweep.speed, @settings.antenna.azimuth.acceleration)
+  turn = if sweep.turn is :clockwise { width } else { -width }
+  @pointing.azimuth = (@pointing.azimuth + turn).floor_mod(full_turn)
 }
 
 // Reports a sweep, and checks that each cell that now counts as scanned was swept since its last
@@ -135,8 +185,9 @@ test "every survey starts on the dot, even if sweeps are lost" (
   storms: [Storm; 6],
   obstacles: [Obstacle; 2],
   losses: [Bool; 4],
+  pedestal: Pedestal,
 ) {
-  var radar = Radar.new(storms, obstacles)
+  var radar = Radar.new(storms, obstacles, each(site.antenna, pedestal.antenna()))
   for turn in 0..Int.max_value() {
     if radar.survey_starts.size == 3 { break }
     radar.obey(turn % 3 == 0 and losses[turn % 4])
@@ -149,7 +200,7 @@ test "each of a few steady cells gets a sector scan, unless it's hidden" (
   storms: [Storm; 3],
   obstacles: [Obstacle; 2],
 ) {
-  var radar = Radar.new(storms.map(storm => Storm { ..storm, growth: 0 }), obstacles)
+  var radar = Radar.new(storms.map(storm => Storm { ..storm, growth: 0 }), obstacles, site.antenna)
   while radar.survey_starts.size < 2 { radar.obey() }
 
   for cell in radar.cells {
