@@ -20,6 +20,22 @@ data Obstacle { place: Place, width: Place, is_tall: Bool }
 // Either motor may be the slower one, and either may spend most of a move on its ramps.
 data Pedestal { speeds: [Sixth; 2], accelerations: [Sixth; 2], settling: Sixth }
 
+// What happens while an order is being carried out. A number picks one of the living cells.
+type Event =
+  | calm
+  | appears(Storm)
+  | drifts(Sixth)
+  | becomes(Sixth, Storm)
+  | splits(Sixth, Storm, Storm)
+  | merges(Sixth, Sixth, Storm)
+  | dies(Sixth)
+  // The sweep takes its time, but isn't reported.
+  | sweep_lost
+  // The control program hangs, for a moment or for several surveys.
+  | stalls(Sixth)
+
+const stalls = [1us, 2s, 20s, 2m, 5m, 17m]
+
 fn Pedestal.antenna(self) -> Antenna {
   Antenna {
     azimuth: Axis {
@@ -34,14 +50,8 @@ fn Pedestal.antenna(self) -> Antenna {
   }
 }
 
-fn Storm.detection(self, id: Int) -> Detection {
-  Detection {
-    id: u64(id),
-    start: @place * 1000,
-    width: @width * 1000,
-    top: @top * 120,
-    growth: @growth * 5,
-  }
+fn Storm.detection(self, id: u64) -> Detection {
+  Detection { id, start: @place * 1000, width: @width * 1000, top: @top * 120, growth: @growth * 5 }
 }
 
 fn Obstacle.zone(self) -> Zone {
@@ -77,17 +87,28 @@ fn move_time(angle: Int, speed: Int, acceleration: Int) -> Duration {
   ((seconds * 1e6).round().to_int() else panic("a move takes forever")) * 1us
 }
 
+// What a cell was when an order was given: itself, or the cells that it has since come from.
+data Glimpse { turn: Int, shapes: List<Detection> }
+
+// The test's own record of a cell. It has a glimpse for each order that may have begun this scan.
+data Record { detection: Detection, last_scan: Moment, glimpses: List<Glimpse> = [] }
+
 // A control program whose antenna moves by physics of its own, and not by the library's estimates.
 type Radar {
   settings: Settings,
   chooser: Chooser,
-  cells: List<Detection>,
+  cells: List<Record> = [],
   now: Moment = at(0s),
   pointing: Pointing = Pointing { azimuth: 0, elevation: 0 },
-  // Each sweep that was finished, and when.
-  log: List<(Moment, Sweep)> = [],
+  // How many orders have been given.
+  turn: Int = 0,
+  // The finished sweeps that may be part of this scan, and the turn of each.
+  log: List<(Int, Sweep)> = [],
+  survey_due: Moment = at(1m),
   survey_starts: List<Moment> = [],
   is_surveying: Bool = false,
+  // Whether the next survey may be late, after a stall or a survey that lost sweeps dragged out.
+  is_behind: Bool = false,
   sector_visits: Set<u64> = Set(),
 }
 
@@ -99,47 +120,138 @@ fn Radar.new(storms: [Storm], obstacles: [Obstacle], antenna: Antenna) -> Radar 
     survey: Pattern { ..site.sectors.pattern, speed: 2000 },
   }
 
-  var radar = Radar { settings, chooser: Chooser.new(settings, at(1m)), cells: [] }
-  for id, storm in storms {
-    radar.cells.push(storm.detection(id))
-    radar.chooser.report_cell(at(0s), storm.detection(id))
-  }
-
+  var radar = Radar { settings, chooser: Chooser.new(settings, at(1m)) }
+  for storm in storms { radar.undergo(:appears(storm)) }
   radar
 }
 
-// Carries out one order. If the sweep is lost, it takes its time but isn't reported.
-fn Radar.obey(edit self, is_lost: Bool = false) {
-  order = @chooser.next_order(@now, Position {
-    azimuth: @pointing.azimuth,
-    elevation: @pointing.elevation,
-  })
-
-  sweep = match order {
-    :sector(ordered) | :survey(ordered) => ordered
+// Carries out one order, and checks that the chooser still agrees with the test's records.
+fn Radar.obey(edit self, event: Event = :calm) {
+  @turn += 1
+  position = Position { azimuth: @pointing.azimuth, elevation: @pointing.elevation }
+  match @chooser.next_order(@now, position) {
     :wait(until) => {
-      expect until > @now
-      @now = until
-      return
+      expect @now < until < @survey_due and not @is_surveying
+      (@now, @is_behind) = (until, false)
+      @forget_scan()
+      @undergo(event)
+    }
+    :sector(sweep) => {
+      if @log.last() is some((_, last)) and last.elevation > sweep.elevation { @forget_scan() }
+      @glimpse_cells()
+      @travel_to(sweep.start())
+      @run(sweep)
+      expect @now < @survey_due and not @is_surveying
+      @undergo(event)
+      if event is not :sweep_lost { @finish(sweep) }
+    }
+    :survey(sweep) => {
+      if @is_surveying { @travel_to(sweep.start()) } else { @begin_survey(sweep.start()) }
+      @run(sweep)
+      @undergo(event)
+      if event is not :sweep_lost { @finish(sweep) }
     }
   }
 
-  due = @chooser.survey_due()
-  begins_survey = order is :survey(_) and not @is_surveying
-  if begins_survey {
-    @survey_starts.push(@now + @settings.antenna.travel_time(@pointing, sweep.start()))
+  expect @chooser.survey_due() == @survey_due
+  for cell in @cells {
+    expect @chooser.last_scan(cell.detection.id) == cell.last_scan
   }
 
-  // The antenna gets there as estimated, apart from the estimate's rounding.
-  @travel_to(sweep.start())
-  if begins_survey { expect due - 2us <= @now <= due }
+  expect @chooser.last_scan(@free_id()) is none
+}
 
-  @run(sweep)
-  if not is_lost { @finish(sweep, order is :sector(_)) }
-  @is_surveying = order is :survey(_) and @chooser.survey_due() == due
+fn Radar.begin_survey(edit self, start: Pointing) {
+  @is_surveying = true
+  @forget_scan()
+  @glimpse_cells()
+  @survey_starts.push(@now + @settings.antenna.travel_time(@pointing, start))
+
+  // The antenna gets there as estimated, apart from the estimate's rounding.
+  @travel_to(start)
+  expect @now >= @survey_due - 2us
+  expect @now <= @survey_due or @is_behind
+}
+
+fn Radar.glimpse_cells(edit self) {
+  for edit cell in @cells {
+    cell.glimpses.push(Glimpse { turn: @turn, shapes: [cell.detection] })
+  }
+}
+
+fn Radar.forget_scan(edit self) {
+  @log.clear()
+  for edit cell in @cells { cell.glimpses.clear() }
+}
+
+fn Radar.undergo(edit self, event: Event) {
+  match event {
+    :calm | :sweep_lost => {}
+    :stalls(length) => (@now, @is_behind) = (@now + stalls[length], true)
+    :appears(storm) => @report(Record { detection: storm.detection(@free_id()), last_scan: @now })
+    :drifts(which) => {
+      var cell = @pick(which) else return
+      cell.detection.start = (cell.detection.start + 500) % full_turn
+      @report(cell)
+    }
+    :becomes(which, storm) => {
+      cell = @pick(which) else return
+      @report(Record { ..cell, detection: storm.detection(cell.detection.id) })
+    }
+    :splits(which, one, other) => {
+      parent = @pick(which) else return
+      first = one.detection(@free_id())
+      @cells.push(Record { ..parent, detection: first })
+      second = other.detection(@free_id())
+      @cells.push(Record { ..parent, detection: second })
+      @chooser.split_cell(parent.detection.id, first, second)
+    }
+    :merges(one, other, storm) => {
+      first = @pick(one) else return
+      second = @pick(other) else return @cells.push(first)
+      merged = first.merged_with(second, storm.detection(@free_id()))
+      @chooser.merge_cells(first.detection.id, second.detection.id, merged.detection)
+      @cells.push(merged)
+    }
+    :dies(which) => {
+      cell = @pick(which) else return
+      @chooser.remove_cell(cell.detection.id)
+    }
+  }
+}
+
+fn Record.merged_with(self, other: Record, detection: Detection) -> Record {
+  glimpses = @glimpses.filter_map(mine => {
+    theirs = try other.glimpses.first_where(glimpse => glimpse.turn == mine.turn)
+    Glimpse { turn: mine.turn, shapes: mine.shapes + theirs.shapes }
+  })
+
+  Record { detection, last_scan: min(@last_scan, other.last_scan), glimpses }
+}
+
+// Takes a cell out of the records, unless the sky is clear.
+fn Radar.pick(edit self, which: Sixth) -> Record? {
+  if @cells.is_empty() { none } else { @cells.remove(which % @cells.size) }
+}
+
+// Ids are used again as soon as they're free, so that a stale record would show.
+fn Radar.free_id(self) -> u64 {
+  var id: u64 = 0
+  while @cells.any(cell => cell.detection.id == id) { id += 1 }
+  id
+}
+
+fn Radar.report(edit self, take cell: Record) {
+  @chooser.report_cell(@now, cell.detection)
+  @cells.push(cell)
 }
 
 fn Radar.travel_to(edit self, to: Pointing) {
+  @now += @time_to_reach(to)
+  @pointing = to
+}
+
+fn Radar.time_to_reach(self, to: Pointing) -> Duration {
   Antenna { azimuth, elevation, settling } = @settings.antenna
   clockwise = (to.azimuth - @pointing.azimuth).floor_mod(full_turn)
   turning =
@@ -149,36 +261,66 @@ fn Radar.travel_to(edit self, to: Pointing) {
     elevation.top_speed,
     elevation.acceleration,
   )
-  @now += max(turning, tilting) + settling
-  @pointing = to
+  max(turning, tilting) + settling
 }
 
 fn Radar.run(edit self, sweep: Sweep) {
+  // Two arcs overlap only if one of them has the other's start.
+  expect not is_blocked(@settings.forbidden, sweep.azimuths.start, sweep.elevation)
+  expect not @settings.forbidden.any(
+    zone => zone.lowest <= sweep.elevation <= zone.highest
+      and is_within(sweep.azimuths, zone.azimuths.start)
+  )
+
   width = sweep.azimuths.width
   @now += move_time(width, sweep.speed, @settings.antenna.azimuth.acceleration)
   turn = if sweep.turn is :clockwise { width } else { -width }
   @pointing.azimuth = (@pointing.azimuth + turn).floor_mod(full_turn)
 }
 
-// Reports a sweep, and checks that each cell that now counts as scanned was swept since its last
-// scan.
-fn Radar.finish(edit self, sweep: Sweep, is_sector: Bool) {
-  before = @cells.map(cell => @chooser.last_scan(cell.id) else panic("a cell was lost"))
+// Reports a sweep. A cell may count as scanned only if this scan swept it, and after a survey it
+// has to.
+fn Radar.finish(edit self, sweep: Sweep) {
   @chooser.finish_sweep(@now, sweep)
-  @log.push((@now, sweep))
+  @log.push((@turn, sweep))
 
-  for i, cell in @cells {
-    if @chooser.last_scan(cell.id) == before[i] { continue }
-    directions = open_directions(cell, @settings)
-    expect not directions.is_empty()
+  sky = Detection { id: 0, start: 0, width: full_turn, top: 9000, growth: 0 }
+  ends_survey = @is_surveying and @has_swept(sky, 0)
+  var ends_scan = ends_survey
+  for i in 0..@cells.size {
+    id = @cells[i].detection.id
+    is_counted = @chooser.last_scan(id) != @cells[i].last_scan
+    is_swept = @cells[i].glimpses.any(
+      glimpse => glimpse.shapes.all(shape => @has_swept(shape, glimpse.turn))
+    )
+    if @is_surveying { expect is_counted == (ends_survey and is_swept) }
+    if not is_counted { continue }
 
-    since = @log.filter(((time, _)) => time > before[i])
-    for (azimuth, tilt) in directions {
-      expect since.any(((_, done)) => done.elevation == tilt and is_within(done.azimuths, azimuth))
-    }
-
-    if is_sector { @sector_visits.add(cell.id) }
+    expect is_swept
+    @cells[i].last_scan = @now
+    ends_scan = true
+    if not @is_surveying { @sector_visits.add(id) }
   }
+
+  if ends_survey {
+    @is_surveying = false
+    while @survey_due <= @now { @survey_due += @settings.survey_period }
+    @is_behind = @now + @time_to_reach(@log[0].1.start()) > @survey_due
+  }
+
+  if ends_scan { @forget_scan() }
+}
+
+// Returns whether some of the cell may be swept, and all of that has been since a turn.
+fn Radar.has_swept(self, cell: Detection, since: Int) -> Bool {
+  directions = open_directions(cell, @settings)
+  not directions.is_empty() and directions.all(((azimuth, tilt)) => {
+    @log.any(
+      ((turn, done)) => turn >= since
+        and done.elevation == tilt
+        and is_within(done.azimuths, azimuth)
+    )
+  })
 }
 
 test "every survey starts on the dot, even if sweeps are lost" (
@@ -190,7 +332,7 @@ test "every survey starts on the dot, even if sweeps are lost" (
   var radar = Radar.new(storms, obstacles, each(site.antenna, pedestal.antenna()))
   for turn in 0..Int.max_value() {
     if radar.survey_starts.size == 3 { break }
-    radar.obey(turn % 3 == 0 and losses[turn % 4])
+    radar.obey(if turn % 3 == 0 and losses[turn % 4] { :sweep_lost } else { :calm })
   }
 
   expect radar.survey_starts == [at(1m), at(6m), at(11m)]
@@ -203,7 +345,29 @@ test "each of a few steady cells gets a sector scan, unless it's hidden" (
   var radar = Radar.new(storms.map(storm => Storm { ..storm, growth: 0 }), obstacles, site.antenna)
   while radar.survey_starts.size < 2 { radar.obey() }
 
-  for cell in radar.cells {
+  for cell in radar.cells.map(record => record.detection) {
     expect radar.sector_visits.has(cell.id) == not open_directions(cell, radar.settings).is_empty()
   }
+}
+
+test "scan times and the schedule stay true as cells move, split, merge and die" (
+  storms: [Storm; 5],
+  obstacles: [Obstacle; 2],
+  events: [Event; 24],
+  pedestal: Pedestal,
+) {
+  // Events that are close together meet in one scan, and those far apart span several surveys.
+  lull = each(0, 1, 6)
+  var radar = Radar.new(storms, obstacles, pedestal.antenna())
+  for event in events {
+    radar.obey(event)
+    for _ in 0..lull { radar.obey() }
+  }
+
+  // Whatever happened, the radar is soon back on schedule.
+  surveys = radar.survey_starts.size
+  while radar.survey_starts.size < surveys + 2 or radar.is_surveying { radar.obey() }
+  due = radar.survey_due
+  while radar.survey_starts.size < surveys + 3 { radar.obey() }
+  expect radar.survey_starts.last() == due
 }

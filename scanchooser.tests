@@ -43,6 +43,13 @@ test "a late survey doesn't shift the schedule, and missed ones aren't made up" 
   expect chooser.survey_due() == at(75m)
 }
 
+test "a survey that ends just before the next is due is followed by it at once" {
+  var chooser = with_two_cells()
+  chooser.run_survey(at(10m - 1us))
+  expect chooser.survey_due() == at(10m)
+  expect chooser.next_order(at(10m - 1us), home) == :survey(chooser.survey[0])
+}
+
 test "the schedule counts from the first survey, even before the clock's zero or long after it" {
   first = at(each(-7s, 7s, 24h * 365 * 10_000 + 7s))
   (ended, next) = each((-1us, 5m), (5m - 1us, 5m), (5m, 10m), (24h * 365 + 1us, 24h * 365 + 5m))
