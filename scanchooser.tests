@@ -78,6 +78,7 @@ test "a clock that goes back is refused" {
   :survey(sweep) = chooser.next_order(at(10s), home) else panic("no survey was ordered")
   expect chooser.next_order(at(9s), home) fails :time_went_back
   expect chooser.finish_sweep(at(9s), sweep) fails :time_went_back
+  expect chooser.report_cell(at(9s), storm(1, 0)) fails :time_went_back
   chooser.finish_sweep(at(30s), sweep)
   expect chooser.next_order(at(29s), home) fails :time_went_back
 }
@@ -188,6 +189,7 @@ test "a cell with an impossible angle is refused" {
   )
   expect chooser.report_cell(at(30s), bad) fails :bad_angle
   expect chooser.split_cell(1, storm(4, 0), bad) fails :bad_angle
+  expect chooser.split_cell(1, bad, storm(4, 0)) fails :bad_angle
   expect chooser.merge_cells(1, 2, bad) fails :bad_angle
 }
 
