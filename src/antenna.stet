@@ -74,8 +74,6 @@ fn Axis.time_to_turn(self, angle: Width) -> Duration {
   if angle * acceleration >= speed * speed {
     cruising = (angle * micros_per_second).ceil_div(speed)
     lost_in_ramps = (speed * micros_per_second).ceil_div(acceleration)
-    prove speed * (cruising - 1) < angle * micros_per_second
-    prove acceleration * (lost_in_ramps - 1) < speed * micros_per_second
     proof long_turn_cruises(self, angle, cruising + lost_in_ramps - 2)
     return (cruising + lost_in_ramps) * 1us
   }
@@ -85,8 +83,6 @@ fn Axis.time_to_turn(self, angle: Width) -> Duration {
   root = squared.isqrt()
   micros = if root * root < squared { root + 1 } else { root }
   proof short_turn_is_slower(angle, speed, acceleration, micros)
-  prove if micros >= 2 { (micros - 2) * (micros - 2) <= squared - 1 }
-  prove acceleration * (squared - 1) < 4 * angle * micros_per_second * micros_per_second
   proof ramps_take_time(self, angle, micros - 2)
   micros * 1us
 }

@@ -64,7 +64,5 @@ pub proof fn long_turn_cruises(axis: Axis, angle: Int, micros: Int) {
       and acceleration * micros <= 2 * speed * second {
     prove (acceleration * micros) * (acceleration * micros)
       >= 4 * (angle * acceleration) * second * second
-    prove acceleration * micros == 2 * speed * second
-    prove angle * acceleration == speed * speed
   }
 }

@@ -48,7 +48,6 @@ pub fn sectors_from(cells: [Cell], first: Size, rules: SectorRules) -> List<Sect
   var sectors: List<Sector> = [Sector { azimuths: Arc { start, width }.widened(rules.margin), top }]
   for step in 1..cells.size {
     invariant width >= cells[first].azimuths.width and top >= cells[first].top
-    invariant every sector in sectors { encloses(sector, cells[first]) }
 
     cell = cells[(first + step) % cells.size]
     offset = clockwise_angle(start, cell.azimuths.start)

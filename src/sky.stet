@@ -61,7 +61,6 @@ pub fn Arc.contains(self, inner: Arc) -> Bool {
 
   // An arc that's one step short of a circle has every azimuth, but no arc that crosses its gap.
   claim if lies_within(inner, self) and @width != full_turn - 1 { result } by {
-    prove covers(inner, inner.start)
     prove if not result and covers(self, inner.start) {
       covers(inner, (@start + @width + 1) % full_turn)
     }
