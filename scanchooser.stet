@@ -174,6 +174,7 @@ export fn Chooser.next_order(edit self, now: Moment, antenna: Position) -> Order
     (result is :survey(_)) == (old @is_surveying or now >= @departure(from))
   }
 
+  claim if succeeds { @is_surveying == (result is :survey(_)) }
   claim if succeeds and now >= @survey_due { result is :survey(_) }
   claim if succeeds and result is :survey(_) {
     @is_surveying and (old @is_surveying or @remaining == @survey)
