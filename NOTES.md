@@ -32,5 +32,6 @@
   forbidden up to its top is never chosen, and never counts as scanned.
 - A cell that's taller than the highest tilt is scanned up to that tilt.
 - Cells are neighbors by azimuth alone, since a sweep sees every range.
+- A scan that's estimated at under 0.1 s is scored as if it took that long.
 - Of two sectors with the same score, the one whose first cell is nearer clockwise from north wins.
 - The settings, forbidden zones included, are fixed for the life of a chooser.

@@ -114,7 +114,7 @@ pub fn best_scan(tracks: Tracks, opening: Opening, settings: Settings) -> Sector
       relieved += urgency(visible[(first + step) % visible.size], opening.now)
       sweeps = plan_sector(sector, settings, opening.from.azimuth)
       time = opening.fit(sweeps, settings.antenna) else continue
-      score = relieved / time.float_seconds()
+      score = relieved / max(time, least_cost).float_seconds()
       if best is none or score > best_score {
         (best, best_score) = (SectorScan { sector, sweeps }, score)
       }
@@ -123,6 +123,9 @@ pub fn best_scan(tracks: Tracks, opening: Opening, settings: Settings) -> Sector
 
   best
 }
+
+// No scan is scored as quicker than this. One that takes no time would otherwise win forever.
+const least_cost = 100ms
 
 // A cell that grows by this many percent per minute ages twice as fast as a steady one.
 const doubling_growth = 10.0

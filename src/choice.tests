@@ -1,5 +1,6 @@
 import ../site { at, site }
 import ./cells { Cell }
+import ./sectors { SectorRules }
 import ./sky { Arc, Azimuth, Elevation }
 
 const south = Pointing { azimuth: 18_000, elevation: 50 }
@@ -63,4 +64,18 @@ test "a scan has to fit, with the travel to it and on to the survey" {
 test "when the best sector doesn't fit, a lesser one that does is chosen" {
   storms = [storm(2000, 1h), storm(18_000, 0s)]
   expect choose(storms, Opening { ..roomy, survey_due: at(15s) }) == (18_000, 19_000)
+}
+
+test "a scan that's estimated to take no time doesn't keep the radar from other cells" {
+  settings = Settings {
+    ..site,
+    antenna: Antenna { ..site.antenna, settling: 0s },
+    sectors: SectorRules { ..site.sectors, margin: 0 },
+  }
+
+  // The antenna already points at all of this cell.
+  var speck = storm(18_000, 0s, 0, 50)
+  speck.cell.azimuths.width = 0
+  tracks = Map.of([speck, storm(9000, 4m)], track => (track.cell.id, track))
+  expect best_scan(tracks, roomy, settings)?.sector.azimuths.start == 9000
 }
