@@ -8,6 +8,8 @@
   look at every cell that it can see.
 - **Can the antenna turn without end?** It's taken to have slip rings, so it travels the short way
   round. A pedestal with a cable wrap would need longer estimates.
+- **Does a scan count for a cell that leaves its sector meanwhile?** It's taken to, however far the
+  cell has moved or grown, since one that outgrew every scan would otherwise hog the radar.
 
 ## What must always hold
 1. The radar is never told to transmit in a forbidden direction, in a sector or in a survey, even
@@ -24,7 +26,8 @@
 - A sector scan runs to its end even if its cells die, or a more urgent one appears.
 - If nothing fits before the survey, the radar waits. A survey never starts early.
 - A survey that starts late doesn't shift the schedule. The next is due at the first scheduled time
-  after it ends, and those that were missed aren't made up.
+  after it ends, and those that were missed aren't made up. One that ends exactly at a scheduled time
+  has missed it, and one that ends just before is followed at once by the next.
 - A new cell's last scan time is when it was first reported.
 - A scan counts for the cells that it took in when it began, at the time its last sweep is finished.
   The parts of a cell that splits meanwhile count too. A merged cell counts only if both halves did.

@@ -61,28 +61,46 @@ second wins. A cell's urgency is
 
 where growth is in percent per minute, and counts as 0 for a decaying cell. So the radar favors
 growing cells, but a steady one's turn comes as it waits. Choosing took 3 ms among 100 cells, 30 ms
-among 300 and 0.3 s among 1,000. NOTES.md has the smaller rules, and three open questions.
+among 300 and 0.3 s among 1,000. NOTES.md has the smaller rules, and four open questions.
 
 ## What's proved
-For all settings, and any sequence of calls:
-- No sweep that's ordered, in a sector or a survey, points into a forbidden zone anywhere along its
-  path, including across north.
-- A sector's sweep is ordered only if it, the rest of its scan and the travel to the survey's start
-  are estimated to end before the survey is due.
-- Once a survey is due, nothing else is ordered until all its sweeps are finished. They cover every
-  allowed azimuth at each survey tilt. If it ends within its period, the next is due one period on.
-- When a cell splits, both parts get its last scan time. A merged cell gets the earlier of the two.
-  No other cell is touched.
-- Ordering a scan, dropping one or reporting a known cell changes no last scan time. Finishing a
-  sweep changes them only if it was the scan's last.
-- A refused call changes nothing, and the library never panics on arguments that are in range, unless
-  memory runs out.
+For all settings, and any sequence of calls, as long as the times stay within the clock's range:
+- **Forbidden directions.** No sweep that's ordered, in a sector or a survey, points into a forbidden
+  zone anywhere along its path, including across north.
+- **Time.** A sector's sweep is ordered only if it, the rest of its scan and the travel to the survey's
+  start are estimated to end before the survey is due.
+- **Estimates.** A move's estimate is enough for both motors to speed up, turn and brake, and for the
+  dish to settle. A sweep's is enough to run it from rest to rest. In each case 2 µs less wouldn't be.
+  No sweep is faster than its motor.
+- **Surveys.** One is ordered from the moment that the antenna has to leave for it, and nothing else is
+  until all its sweeps are finished. They cover every allowed azimuth at each survey tilt. The next is
+  due at the first later time on the original schedule, however many were missed.
+- **Progress.** Between surveys, a sector scan goes on from its first unfinished sweep for as long as
+  the rest of it fits. The radar waits only if there's no time for the scan that it would plan for any
+  one cell that's in view. A cell is in view if some of it may be swept, at one of the scan's tilts.
+- **Cells.** A cell is kept with the angles and growth that were last reported. When it splits, both
+  parts get its last scan time. A merged cell gets the earlier of the two. No other cell is touched.
+- **Which cells a scan counts for.** A survey counts for every cell that was in view when it began. A
+  sector scan counts for those that were in view and inside its sector, and it begins with at least one.
+  A cell still counts if it moves or splits, a merged cell only if both halves did, and a new cell doesn't.
+- **Scan times.** A cell counts as scanned only at a scan's last sweep. By then, sweeps that were
+  reported as finished have passed over all its allowed azimuths, at each tilt up to the first that
+  tops it. That's the cell, or the cells that it came from, **as last reported before the scan began**.
+- **Refusals.** Bad settings, a bad angle or id, a sweep out of turn and a clock that goes back are
+  refused, and nothing else is. A refused call changes nothing. The library never panics on arguments
+  that are in range, unless memory runs out.
+
+The proofs stop at the library's edge. Their antenna is the ideal one in src/physics.stet, with the
+speeds and accelerations that you give, and nothing here has been compared with a real one. They
+believe your reports, and rely on your program to do what it's told, with the transmitter off between
+sweeps.
 
 ## What's only tested
-- That the time estimates match the motors' physics. It's proved only that no motor is expected to
-  beat its top speed. Nothing here has been compared with a real antenna.
-- How cells are combined, which sector wins, and that one is found when one fits.
-- Which cells a finished scan counts for, and the schedule after a survey is missed.
-- That the antenna is sent off early enough to begin each survey on time.
-- That bad settings, and a clock that goes back, are refused.
-- The C++ code. Your program has to do what it's told, with the transmitter off between sweeps.
+- How neighbors are combined, and which of the sectors that fit wins.
+- That a scan's plan is a quick one, which zigzags upward with no needless stops.
+- That a whole run begins each survey on time. afternoon.tests moves generated antennas by physics of
+  its own, while cells move, split, merge and die, sweeps are lost and the control program stalls.
+- Which reason a refusal gives, and that `survey_due` returns the time that the chooser keeps.
+- The C++ code.
+
+The ranges of the numbers that C++ passes in are checked at run time, on every call.

@@ -193,7 +193,7 @@ export fn Chooser.next_order(edit self, now: Moment, antenna: Position) -> Order
 
   claim if old @is_surveying { identical(@tracks, old @tracks) }
 
-  // A new sector scan's are those of them that its sector holds, and there's at least one.
+  // A new sector scan's are the cells in view that its sector holds, and there's at least one.
   claim if succeeds and result is :sector(_) and antenna.checked() is some(from) {
     opening = Opening { now, from, survey_due: @survey_due, to: @survey[0].start() }
     if not ends_in_time(opening, old @remaining, @settings.antenna) {
