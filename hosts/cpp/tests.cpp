@@ -101,6 +101,13 @@ static void a_refused_call_leaves_the_chooser_working() {
   EXPECT(is_refused(scanchooser_Refusal_not_ordered, [&] { chooser.finish_sweep(second, sweep); }));
 }
 
+static void a_blank_sweep_is_refused() {
+  radar::Chooser chooser(site_settings(), 0);
+  radar::Sweep sweep = chooser.next_order(0, east).survey;
+  EXPECT(is_refused(scanchooser_Refusal_not_ordered, [&] { chooser.finish_sweep(second, radar::Sweep{}); }));
+  chooser.finish_sweep(second, sweep);
+}
+
 static void bad_settings_throw() {
   auto settings = site_settings();
   settings.survey_period = second;
@@ -117,5 +124,6 @@ int main() {
   a_sector_stops_short_of_the_town();
   the_growing_cell_is_found_among_a_thousand();
   a_refused_call_leaves_the_chooser_working();
+  a_blank_sweep_is_refused();
   bad_settings_throw();
 }
