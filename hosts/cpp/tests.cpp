@@ -1,6 +1,7 @@
 // Checks that each call, and each way of refusing one, works from C++.
 #include <cstdio>
 #include <cstdlib>
+#include <random>
 
 #include "site.hpp"
 
@@ -108,6 +109,38 @@ static void a_blank_sweep_is_refused() {
   chooser.finish_sweep(second, sweep);
 }
 
+// Overwrites one byte of the value, half of the time.
+static auto damaged(auto value) {
+  static std::mt19937 random;
+  size_t index = random() % (2 * sizeof value);
+  if (index < sizeof value) reinterpret_cast<unsigned char *>(&value)[index] = random();
+  return value;
+}
+
+// Whatever a call is given, it either works, or is refused and leaves the survey to carry on.
+static void no_argument_ends_the_process() {
+  for (int trial = 0; trial < 6000; trial++) {
+    radar::Chooser chooser(site_settings(), 0);
+    radar::Detection one = storm(1, 90'00), other = storm(2, 110'00);
+    chooser.report_cell(0, one);
+    chooser.report_cell(0, other);
+    radar::Sweep sweep = chooser.next_order(0, east).survey;
+    try {
+      switch (trial % 6) {
+        case 0: chooser.next_order(damaged(second), damaged(east)); break;
+        case 1: chooser.finish_sweep(damaged(second), damaged(sweep)); break;
+        case 2: chooser.report_cell(damaged(second), damaged(one)); break;
+        case 3: chooser.split_cell(damaged(one.id), damaged(one), damaged(storm(3, 0))); break;
+        case 4: chooser.merge_cells(damaged(one.id), damaged(other.id), damaged(one)); break;
+        case 5: chooser.remove_cell(damaged(one.id)); break;
+      }
+    } catch (const radar::Refused &) {
+      EXPECT(chooser.last_scan(1) == 0 && chooser.last_scan(2) == 0);
+      chooser.finish_sweep(0, sweep);
+    }
+  }
+}
+
 static void bad_settings_throw() {
   auto settings = site_settings();
   settings.survey_period = second;
@@ -124,6 +157,7 @@ int main() {
   a_sector_stops_short_of_the_town();
   the_growing_cell_is_found_among_a_thousand();
   a_refused_call_leaves_the_chooser_working();
+  no_argument_ends_the_process();
   a_blank_sweep_is_refused();
   bad_settings_throw();
 }
