@@ -33,7 +33,7 @@ int main() {
 
   radar::Order order = chooser.next_order(0, {.azimuth = 0, .elevation = 0});
   if (order.kind == scanchooser_Order_sector) {
-    auto start = scanchooser_Sweep_start(&order.sector);
+    auto start = radar::start_of(order.sector);
     std::printf("From %.0f°, sweep %.0f°\n", start.azimuth / 100.0, order.sector.azimuths.width / 100.0);
     chooser.finish_sweep(6 * radar::second, order.sector);  // From 58°, sweep 14°
   }
@@ -47,9 +47,9 @@ to date with `report_cell`, `split_cell`, `merge_cells` and `remove_cell`.
 - Make each forbidden zone wide enough for the beam, since it's compared with where the dish points.
 - Make `antenna.settling` cover your own delay for each sweep. A sector scan that falls so far
   behind its estimate that it no longer fits is dropped.
-- A bad angle, id or order of events throws `radar::Refused`, and bad settings throw
-  `std::invalid_argument`. Two mistakes end the process: a time more than 18,000 years from the
-  clock's zero, as nanoseconds since 1970 would be, and a `Sweep` with a field out of range.
+- A bad angle, id, time, sweep or order of events throws `radar::Refused`, and the constructor throws
+  `std::invalid_argument` for bad settings. Go through chooser.hpp, since the C functions beneath it end
+  the process if a time or a field of a sweep is out of range.
 
 ## How it chooses
 Each cell is a possible sector, and so is each run of neighbors. A sector is swept at each tilt up to

@@ -18,6 +18,16 @@ pub type Refusal =
   | unknown_cell
   // Two cells would have the same id, or a cell would merge with itself.
   | id_in_use
+  // The time is more than 18,000 years from the clock's zero, as nanoseconds since 1970 would be.
+  | bad_time
+
+// Tests a reading of the clock. One that this refuses would stop any call that takes a Moment.
+export fn checked_time(micros: Int) -> Moment fails Refusal {
+  claim succeeds == (-(1 << 59) <= micros <= 1 << 59)
+  claim if succeeds { result.micros() == micros }
+
+  Moment.checked_from_micros(micros) else fail :bad_time
+}
 
 // Where the antenna points, in hundredths of a degree.
 pub data Position { azimuth: Int, elevation: Int }

@@ -16,6 +16,7 @@ using CellId = uint64_t;
 using Detection = scanchooser_Detection;
 using Moment = scanchooser_Moment;
 using Order = scanchooser_Order;
+using Pointing = scanchooser_Pointing;
 using Position = scanchooser_Position;
 using Settings = scanchooser_Settings;
 using Sweep = scanchooser_Sweep;
@@ -35,10 +36,30 @@ struct Refused : std::runtime_error {
       case scanchooser_Refusal_not_ordered: return "that sweep isn't the one that was ordered";
       case scanchooser_Refusal_unknown_cell: return "no cell has that id";
       case scanchooser_Refusal_id_in_use: return "two cells would have the same id";
+      case scanchooser_Refusal_bad_time: return "the time is out of range, so it may not be in microseconds";
     }
     return "the call was refused";
   }
 };
+
+// The C functions end the process if a time or a sweep is out of range, so each goes through one of these first.
+inline Moment checked(Moment time) {
+  auto result = scanchooser_checked_time(time);
+  if (result.kind == scanchooser_MomentOrRefusal_failed) throw Refused(result.failed);
+  return result.ok;
+}
+
+// This tries a call that edits nothing, since a chooser can't be relied on after a call of its own has stopped.
+inline const Sweep &checked(const Sweep &sweep) {
+  Pointing start;
+  if (scanchooser_try_Sweep_start(nullptr, &sweep, &start) != scanchooser_RETURNED) {
+    throw Refused(scanchooser_Refusal_not_ordered);
+  }
+  return sweep;
+}
+
+inline Pointing start_of(const Sweep &sweep) { return scanchooser_Sweep_start(&checked(sweep)); }
+inline Pointing end_of(const Sweep &sweep) { return scanchooser_Sweep_end(&checked(sweep)); }
 
 class Chooser {
  public:
@@ -58,17 +79,17 @@ class Chooser {
   Chooser &operator=(const Chooser &) = delete;
 
   Order next_order(Moment now, const Position &antenna) {
-    auto order = scanchooser_Chooser_next_order(&handle_, now, &antenna);
+    auto order = scanchooser_Chooser_next_order(&handle_, checked(now), &antenna);
     if (order.kind == scanchooser_OrderOrRefusal_failed) throw Refused(order.failed);
     return order.ok;
   }
 
   void finish_sweep(Moment now, const Sweep &sweep) {
-    check(scanchooser_Chooser_finish_sweep(&handle_, now, &sweep));
+    check(scanchooser_Chooser_finish_sweep(&handle_, checked(now), &checked(sweep)));
   }
 
   void report_cell(Moment now, const Detection &cell) {
-    check(scanchooser_Chooser_report_cell(&handle_, now, &cell));
+    check(scanchooser_Chooser_report_cell(&handle_, checked(now), &cell));
   }
 
   void split_cell(CellId parent, const Detection &first_part, const Detection &second_part) {

@@ -27,7 +27,7 @@ struct Hardware {
   radar::Position pointing = {0, 0};
 
   void travel_to(const radar::Sweep &sweep) {
-    auto start = scanchooser_Sweep_start(&sweep);
+    auto start = radar::start_of(sweep);
     int64_t turn = std::min(wrapped(start.azimuth - pointing.azimuth), wrapped(pointing.azimuth - start.azimuth));
     now += std::max(time_to_turn(turn, settings.antenna.azimuth),
                     time_to_turn(std::abs(start.elevation - pointing.elevation), settings.antenna.elevation));

@@ -75,8 +75,8 @@ static void a_sector_stops_short_of_the_town() {
   chooser.report_cell(0, storm(1, 10'00));
   auto order = chooser.next_order(0, east);
   EXPECT(order.kind == scanchooser_Order_sector && order.sector.turn == scanchooser_Turn_anticlockwise);
-  EXPECT(scanchooser_Sweep_start(&order.sector).azimuth == 22'00);
-  EXPECT(scanchooser_Sweep_end(&order.sector).azimuth == 15'01);
+  EXPECT(radar::start_of(order.sector).azimuth == 22'00);
+  EXPECT(radar::end_of(order.sector).azimuth == 15'01);
 }
 
 static void the_growing_cell_is_found_among_a_thousand() {
@@ -98,6 +98,7 @@ static void a_refused_call_leaves_the_chooser_working() {
   EXPECT(is_refused(scanchooser_Refusal_bad_angle, [&] { chooser.next_order(second, {INT64_MIN, 0}); }));
   EXPECT(is_refused(scanchooser_Refusal_bad_angle, [&] { chooser.report_cell(second, storm(1, 400'00)); }));
   EXPECT(is_refused(scanchooser_Refusal_time_went_back, [&] { chooser.finish_sweep(0, sweep); }));
+  EXPECT(is_refused(scanchooser_Refusal_bad_time, [&] { chooser.finish_sweep(1'800'000'000'000'000'000, sweep); }));
   chooser.finish_sweep(second, sweep);
   EXPECT(is_refused(scanchooser_Refusal_not_ordered, [&] { chooser.finish_sweep(second, sweep); }));
 }
@@ -106,6 +107,8 @@ static void a_blank_sweep_is_refused() {
   radar::Chooser chooser(site_settings(), 0);
   radar::Sweep sweep = chooser.next_order(0, east).survey;
   EXPECT(is_refused(scanchooser_Refusal_not_ordered, [&] { chooser.finish_sweep(second, radar::Sweep{}); }));
+  EXPECT(is_refused(scanchooser_Refusal_not_ordered, [] { radar::start_of({}); }));
+  EXPECT(is_refused(scanchooser_Refusal_not_ordered, [] { radar::end_of({}); }));
   chooser.finish_sweep(second, sweep);
 }
 
