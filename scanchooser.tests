@@ -121,6 +121,18 @@ test "a survey has to fit in its period, with the travel back to its start" {
   expect mistake_in(Settings { ..open, survey_period: 43s - 1us }) == :survey_too_long(43s)
 }
 
+test "surveys that exactly fill their period run back to back" {
+  var settings = Settings { ..site, forbidden: [], survey_period: 20s }
+  (settings.antenna.settling, settings.survey.tilts) = (0s, [50])
+  north = Position { azimuth: 0, elevation: 50 }
+
+  var chooser = Chooser.new(settings, at(0s))
+  for lap in 0..3 {
+    expect chooser.next_order(at(lap * 20s), north) == :survey(chooser.survey[0])
+    chooser.finish_sweep(at(lap * 20s + 20s), chooser.survey[0])
+  }
+}
+
 // A steady cell that's 10° wide, with its top at 3°.
 fn storm(id: CellId, start: Int) -> Detection {
   Detection { id, start, width: 1000, top: 300, growth: 0 }
