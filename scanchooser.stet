@@ -257,6 +257,11 @@ export fn Chooser.finish_sweep(edit self, now: Moment, sweep: Sweep) fails Refus
       old @survey_due
     }
 
+  // No survey is given up while it could still begin on time.
+  claim if @survey_due - @settings.survey_period > old @survey_due {
+    @survey_due - @settings.survey_period < now
+  }
+
   // **Scan times.** Only a scan's last sweep changes any, and only those of its targets.
   claim every id, track in old @tracks {
     is_scanned = succeeds and @remaining.is_empty() and track.is_target
