@@ -26,8 +26,7 @@
 - A sector scan runs to its end even if its cells die, or a more urgent one appears.
 - If nothing fits before the survey, the radar waits. A survey never starts early.
 - A survey that starts late doesn't shift the schedule. The next is due at the first scheduled time
-  after it ends, and those that were missed aren't made up. One that ends exactly at a scheduled time
-  has missed it, and one that ends just before is followed at once by the next.
+  that hasn't passed when it ends, even if that's at once. Those that were missed aren't made up.
 - A new cell's last scan time is when it was first reported.
 - A scan counts for the cells that it took in when it began, at the time its last sweep is finished.
   The parts of a cell that splits meanwhile count too. A merged cell counts only if both halves did.

@@ -74,7 +74,7 @@ For all settings, and any sequence of calls, as long as the times stay within th
   No sweep is faster than its motor.
 - **Surveys.** One is ordered from the moment that the antenna has to leave for it, and nothing else is
   until all its sweeps are finished. They cover every allowed azimuth at each survey tilt. The next is
-  due at the first later time on the original schedule, however many were missed.
+  due at the first time on the original schedule that hasn't passed, however many were missed.
 - **Progress.** Between surveys, a sector scan goes on from its first unfinished sweep for as long as
   the rest of it fits. The radar waits only if there's no time for the scan that it would plan for any
   one cell that's in view. A cell is in view if some of it may be swept, at one of the scan's tilts.

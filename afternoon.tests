@@ -304,7 +304,8 @@ fn Radar.finish(edit self, sweep: Sweep) {
 
   if ends_survey {
     @is_surveying = false
-    while @survey_due <= @now { @survey_due += @settings.survey_period }
+    @survey_due += @settings.survey_period
+    while @survey_due < @now { @survey_due += @settings.survey_period }
     @is_behind = @now + @time_to_reach(@log[0].1.start()) > @survey_due
   }
 

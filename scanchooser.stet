@@ -448,14 +448,14 @@ export fn Chooser.last_scan(self, id: CellId) -> Moment? {
 // Surveys that were missed meanwhile aren't made up, since they'd all show the same sky.
 fn following_survey(due: Moment, period: Duration, ended: Moment) -> Moment {
   require period > 0s
-  claim if ended < due + period { result == due + period }
-  claim min(ended, due + period) <= result <= max(ended, due) + period
+  claim if ended <= due + period { result == due + period } else { result - period < ended }
+  claim ended <= result <= max(ended, due) + period
 
-  // With the limit above, it's the first scheduled time that's after both.
+  // With the limits above, it's the first scheduled time after `due` that hasn't passed.
   claim is_scheduled(result, due, period)
-  claim result > max(ended, due) or result.micros() == end_of_time
+  claim result > due or result.micros() == end_of_time
 
-  due + max(ended - due, 0s).round_down(period) + period
+  due + max(ended - due, period).round_up(period)
 }
 
 // Returns when the antenna has to leave `from` to begin the next survey on time.

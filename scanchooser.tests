@@ -39,7 +39,7 @@ test "a late survey doesn't shift the schedule, and missed ones aren't made up" 
   expect chooser.survey_due() == at(5m)
   chooser.run_survey(at(61m))
   expect chooser.survey_due() == at(65m)
-  chooser.run_survey(at(70m))
+  chooser.run_survey(at(70m + 1us))
   expect chooser.survey_due() == at(75m)
 }
 
@@ -52,7 +52,14 @@ test "a survey that ends just before the next is due is followed by it at once" 
 
 test "the schedule counts from the first survey, even before the clock's zero or long after it" {
   first = at(each(-7s, 7s, 24h * 365 * 10_000 + 7s))
-  (ended, next) = each((-1us, 5m), (5m - 1us, 5m), (5m, 10m), (24h * 365 + 1us, 24h * 365 + 5m))
+  (ended, next) = each(
+    (-1us, 5m),
+    (5m - 1us, 5m),
+    (5m, 5m),
+    (5m + 1us, 10m),
+    (10m, 10m),
+    (24h * 365 + 1us, 24h * 365 + 5m),
+  )
   var chooser = Chooser.new(site, first)
   chooser.run_survey(first + ended)
   expect chooser.survey_due() == first + next
