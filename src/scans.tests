@@ -39,3 +39,9 @@ test "one zone doesn't break a survey's circle in two" {
   expect paths(plan_survey(Pattern { tilts: [50, 150], speed: 1800 }, [north_zone]))
     == [(50, 34_999, 1001), (150, 35_000, 35_000)]
 }
+
+test "a zone above the survey's tilts doesn't break its circles, even if it's listed first" {
+  overhead = Zone { azimuths: Arc { start: 9000, width: 400 }, lowest: 3000, highest: 4000 }
+  expect paths(plan_survey(Pattern { tilts: [50, 100], speed: 1800 }, [overhead, north_zone]))
+    == [(50, 34_999, 1001), (100, 1001, 34_999)]
+}
