@@ -45,3 +45,23 @@ test "a zone above the survey's tilts doesn't break its circles, even if it's li
   expect paths(plan_survey(Pattern { tilts: [50, 100], speed: 1800 }, [overhead, north_zone]))
     == [(50, 34_999, 1001), (100, 1001, 34_999)]
 }
+
+// Something on the ground, which hides this many of a survey's tilts.
+data Obstacle { azimuths: Arc, height: Int where 0 <= it <= 3 }
+
+test "among obstacles in any order, a survey only stops at one, or after a whole circle" (
+  obstacles: [Obstacle; 3],
+) {
+  zones =
+    obstacles.map(one => Zone { azimuths: one.azimuths, lowest: 0, highest: one.height * 100 })
+  pattern = Pattern { tilts: [50, 150, 250], speed: 1800 }
+  sweeps = plan_survey(pattern, zones)
+  for sweep in sweeps.filter(sweep => sweep.azimuths.width < full_turn) {
+    wider = sweep.azimuths.widened(1)
+    for beyond in [wider.start, wider.end()] {
+      expect open_arcs(Arc { start: beyond, width: 0 }, sweep.elevation, zones).is_empty()
+    }
+  }
+
+  expect plan_survey(pattern, zones.reversed()) == sweeps
+}
