@@ -23,6 +23,8 @@
 ## Other rules
 - An azimuth of exactly 360° in a report means north.
 - Scans run from the lowest tilt up. Each tilt starts at whichever end is nearer to the antenna.
+- A survey's circles begin at the zone that cuts the most of its tilts, or of several such, the first
+  clockwise from north. With no zones, they begin at north.
 - A sector scan runs to its end even if its cells die, or a more urgent one appears.
 - If nothing fits before the survey, the radar waits. A survey never starts early.
 - A survey that starts late doesn't shift the schedule. The next is due at the first scheduled time

@@ -97,7 +97,8 @@ sweeps.
 
 ## What's only tested
 - How neighbors are combined, and which of the sectors that fit wins.
-- That a scan's plan is a quick one, which zigzags upward with no needless stops.
+- That a scan zigzags upward, and that among zones that rise from the ground, a survey only stops at
+  one or after a whole circle. A plan isn't always the quickest possible.
 - That a whole run begins each survey on time. afternoon.tests moves generated antennas by physics of
   its own, while cells move, split, merge and die, sweeps are lost and the control program stalls.
 - Which reason a refusal gives, and that `survey_due` returns the time that the chooser keeps.

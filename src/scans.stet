@@ -91,8 +91,13 @@ pub fn plan_survey(pattern: Pattern, zones: [Zone]) -> List<Sweep> {
   claim every sweep in result { sweep.speed == pattern.speed }
   claim is_whole_sky(result, pattern.tilts, zones)
 
-  // The antenna has to stop at a zone anyway, so starting each circle there saves a second stop.
-  start = if zones.first() is some(zone) { zone.azimuths.start } else { 0 }
+  // The antenna has to stop at a zone anyway, so starting a circle there saves a second stop. The
+  // zone that cuts the most tilts saves the most.
+  tallest = zones.max_by(zone => {
+    (pattern.tilts.count(tilt => zone.lowest <= tilt <= zone.highest), -zone.azimuths.start)
+  })
+
+  start = if tallest is some(zone) { zone.azimuths.start } else { 0 }
   plan(Arc { start, width: full_turn }, pattern.tilts, pattern.speed, zones, start)
 }
 

@@ -46,7 +46,7 @@ static void a_survey_runs_to_its_end() {
     chooser.finish_sweep(now += 10 * second, order.survey);
     sweeps++;
   }
-  EXPECT(sweeps == 9);
+  EXPECT(sweeps == 7);
   EXPECT(chooser.survey_due() == 420 * second);
 }
 
