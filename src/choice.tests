@@ -47,6 +47,20 @@ test "neighbors share a scan, unless one was only just scanned" {
   expect choose([storm(35_000, 60s), storm(500, 60s)]) == (35_000, 1500)
 }
 
+test "neighbors share a scan, even if a wider or taller cell begins between them" {
+  (width, top) = each((12_000, 50), (8000, 50), (100, 550))
+  var between = storm(9500, 0s, 0, top)
+  between.cell.azimuths.width = width
+  expect choose([storm(9000, 60s, 0, 50), between, storm(10_200, 60s, 0, 50)]) == (9000, 11_200)
+}
+
+test "a squall line is scanned for the sake of the cores in it, though it's too wide to combine" {
+  var line = storm(6000, 60s)
+  line.cell.azimuths.width = 10_000
+  cores = [6100, 8300, 10_500, 12_700, 14_900].map(start => storm(start, 60s, 20))
+  expect choose(cores + [line]) == (6000, 16_000)
+}
+
 test "a cell that's hidden by a zone is never chosen" {
   hidden = storm(35_000, 1h, 99, 200)
   expect choose([hidden]) is none
