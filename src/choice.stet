@@ -95,6 +95,7 @@ pub fn best_scan(tracks: Tracks, opening: Opening, settings: Settings) -> Sector
     .filter(track => is_visible(track.cell, pattern.tilts, settings.forbidden))
     .sorted_by(track => (track.cell.azimuths.start, track.cell.id))
   cells = visible.map(track => track.cell)
+  urgencies = visible.map(track => urgency(track, opening.now))
 
   var best: SectorScan? = none, best_score = 0.0
   for first in 0..cells.size {
@@ -102,19 +103,18 @@ pub fn best_scan(tracks: Tracks, opening: Opening, settings: Settings) -> Sector
       every i in 0..first { takes_too_long(cells[i], opening, settings) }
     }
 
-    var relieved = 0.0
-    for step, sector in sectors_from(cells, first, settings.sectors) {
+    for step, candidate in sectors_from(cells, urgencies, first, settings.sectors) {
       invariant if best is none and step > 0 { takes_too_long(cells[first], opening, settings) }
 
+      sector = candidate.sector
       prove counts_for(sector, cells[first], pattern.tilts, settings.forbidden)
       prove any _, track in tracks {
         counts_for(sector, track.cell, pattern.tilts, settings.forbidden)
       }
 
-      relieved += urgency(visible[(first + step) % visible.size], opening.now)
       sweeps = plan_sector(sector, settings, opening.from.azimuth)
       time = opening.fit(sweeps, settings.antenna) else continue
-      score = relieved / max(time, least_cost).float_seconds()
+      score = candidate.urgency / max(time, least_cost).float_seconds()
       if best is none or score > best_score {
         (best, best_score) = (SectorScan { sector, sweeps }, score)
       }

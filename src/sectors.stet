@@ -34,33 +34,83 @@ spec fn encloses(sector: Sector, cell: Cell) -> Bool {
   sector.azimuths.contains(cell.azimuths) and sector.top >= cell.top
 }
 
-// Returns the sector of `cells[first]` alone, then of that cell and its next neighbor clockwise,
-// and so on until a gap or the width limit. The cells have to be in order of their starting
-// azimuths.
-pub fn sectors_from(cells: [Cell], first: Size, rules: SectorRules) -> List<Sector> {
-  require first < cells.size
-  claim 1 <= result.size <= cells.size
-  claim result[0] == lone_sector(cells[first], rules.margin)
-  claim every sector in result { encloses(sector, cells[first]) }
+// A possible sector, and the total urgency of the cells that it holds between its margins.
+pub data Candidate { sector: Sector, urgency: F64 }
 
-  start = cells[first].azimuths.start
-  var width: Width = cells[first].azimuths.width, top: Elevation = cells[first].top
-  var sectors: List<Sector> = [Sector { azimuths: Arc { start, width }.widened(rules.margin), top }]
-  for step in 1..cells.size {
-    invariant width >= cells[first].azimuths.width and top >= cells[first].top
+// A cell that may join a sector. Its two edges are measured clockwise from where the sector's first
+// cell begins, and its height is how many tilts it needs.
+data Follower { offset: Width, reach: Width, top: Elevation, height: Size, urgency: F64 }
 
-    cell = cells[(first + step) % cells.size]
-    offset = clockwise_angle(start, cell.azimuths.start)
-    reach = max(width, offset + cell.azimuths.width)
-    if offset > width + rules.neighbor_gap or reach > rules.widest { break }
+// Returns the sectors that begin with `cells[first]`. That cell comes alone, and then each height
+// in turn has its sectors, from the narrowest to the widest.
+pub fn sectors_from(
+  cells: [Cell],
+  urgencies: [F64],
+  first: Size,
+  rules: SectorRules,
+) -> List<Candidate> {
+  require first < cells.size, urgencies.size == cells.size
+  claim result.size >= 1 and result[0].sector == lone_sector(cells[first], rules.margin)
+  claim every candidate in result { encloses(candidate.sector, cells[first]) }
 
-    width = reach
-    top = max(top, cell.top)
-    sectors.push(Sector { azimuths: Arc { start, width }.widened(rules.margin), top })
+  leader = cells[first]
+  leader_height = rules.height_of(leader)
+  followers = followers_of(cells, urgencies, first, rules)
+  alone = Sector { azimuths: leader.azimuths.widened(rules.margin), top: leader.top }
+
+  var candidates: List<Candidate> = [Candidate { sector: alone, urgency: urgencies[first] }]
+  for ceiling in leader_height..=rules.pattern.tilts.size {
+    var width: Width = leader.azimuths.width, top: Elevation = leader.top
+    var height = leader_height, urgency = urgencies[first]
+    for follower in followers {
+      invariant width >= leader.azimuths.width and top >= leader.top
+
+      if follower.height > ceiling { continue }
+      (top, height) = (max(top, follower.top), max(height, follower.height))
+      urgency += follower.urgency
+
+      // A cell beyond a gap is inside the next sector, if a wider cell bridges that gap.
+      if follower.offset > width + rules.neighbor_gap { continue }
+      width = max(width, follower.reach)
+      if height == ceiling {
+        azimuths = Arc { ..leader.azimuths, width }.widened(rules.margin)
+        candidates.push(Candidate { sector: Sector { azimuths, top }, urgency })
+      }
+    }
   }
 
-  sectors
+  candidates
 }
+
+// Returns the cells that the width limit lets `cells[first]` share a sector with, in order of their
+// reach. One that a scan of that cell takes in anyway needs no more room.
+fn followers_of(
+  cells: [Cell],
+  urgencies: [F64],
+  first: Size,
+  rules: SectorRules,
+) -> List<Follower> {
+  require first < cells.size, urgencies.size == cells.size
+
+  leader = cells[first]
+  leader_height = rules.height_of(leader)
+  var followers = List<Follower>()
+  for index, cell in cells {
+    offset = clockwise_angle(leader.azimuths.start, cell.azimuths.start)
+    reach = min(offset + cell.azimuths.width, full_turn)
+    height = rules.height_of(cell)
+    is_inside = reach <= leader.azimuths.width and height <= leader_height
+    has_room = max(reach, leader.azimuths.width) <= rules.widest
+    if index != first and (is_inside or has_room) {
+      followers.push(Follower { offset, reach, top: cell.top, height, urgency: urgencies[index] })
+    }
+  }
+
+  followers.sort_by_int(follower => follower.reach)
+  followers
+}
+
+fn SectorRules.height_of(self, cell: Cell) -> Size { tilts_up_to(@pattern.tilts, cell.top).size }
 
 // A scan has to go on to `tilts[index]` if none of the tilts before it has reached `top`.
 pub spec fn is_needed(tilts: [Elevation], index: Int, top: Int) -> Bool {

@@ -13,7 +13,8 @@ fn cell(start: Int, width: Width, top: Elevation) -> Cell {
 
 // Gives each sector's start, width and top.
 fn shapes(cells: [Cell], first: Size) -> List<(Int, Int, Int)> {
-  sectors_from(cells, first, rules)
+  sectors_from(cells, cells.map(_ => 1.0), first, rules)
+    .map(candidate => candidate.sector)
     .map(sector => (Int(sector.azimuths.start), Int(sector.azimuths.width), Int(sector.top)))
 }
 
@@ -30,7 +31,8 @@ test "cells on either side of north are neighbors" {
 
 test "a cell in front of a wider one doesn't narrow the sector" {
   cells = [cell(1000, 3000, 100), cell(1500, 100, 400), cell(4400, 100, 100)]
-  expect shapes(cells, 0) == [(900, 3200, 100), (900, 3200, 400), (900, 3700, 400)]
+  expect shapes(cells, 0)
+    == [(900, 3200, 100), (900, 3700, 100), (900, 3200, 400), (900, 3700, 400)]
 }
 
 test "a sector stops at its width limit, but a wider cell still gets one" {
@@ -44,11 +46,14 @@ test "a sector takes in each cell that it was made from" (
   others: List<Cell>,
   any_rules: SectorRules,
 ) {
-  cells = ([first] + others).sorted_by(one => one.azimuths.start)
-  for from in 0..cells.size {
-    for last, sector in sectors_from(cells, from, any_rules) {
-      for step in 0..=last {
-        expect sector.takes_in(cells[(from + step) % cells.size], tilts)
+  cells = [first] + others
+
+  // Only one cell has any urgency, so a sector that has some was made from that cell.
+  for counted in 0..cells.size {
+    urgencies = List.filled_by(cells.size, index => if index == counted { 1.0 } else { 0.0 })
+    for from in 0..cells.size {
+      for candidate in sectors_from(cells, urgencies, from, any_rules) {
+        expect candidate.urgency == 0.0 or candidate.sector.takes_in(cells[counted], tilts)
       }
     }
   }
