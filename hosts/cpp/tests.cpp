@@ -1,7 +1,9 @@
 // Checks that each call, and each way of refusing one, works from C++.
 #include <cstdio>
 #include <cstdlib>
+#include <ctime>
 #include <random>
+#include <vector>
 
 #include "site.hpp"
 
@@ -92,6 +94,38 @@ static void the_growing_cell_is_found_among_a_thousand() {
   EXPECT(swept.start <= 250'00 && 264'00 <= swept.start + swept.width && swept.width < 30'00);
 }
 
+struct Crowd {
+  int masts;
+  // The cells begin within this many hundredths of a degree.
+  int spread;
+  int widest_sector;
+  int seconds_to_survey;
+};
+
+// Returns the processor's time for one order among a thousand cells, so that a busy machine doesn't add to it.
+static double seconds_to_choose(Crowd crowd) {
+  std::vector<scanchooser_Zone> masts;
+  for (int i = 0; i < crowd.masts; i++) masts.push_back({{i * 360'00 / crowd.masts, 1'00}, -90'00, 10'00});
+  auto settings = site_settings();
+  settings.forbidden = {masts.data(), masts.size(), 0};
+  settings.sectors.widest = crowd.widest_sector;
+
+  radar::Chooser chooser(settings, crowd.seconds_to_survey * second);
+  std::mt19937 random;
+  auto below = [&](int limit) { return int64_t(random() % limit); };
+  for (radar::CellId id = 0; id < 1000; id++) {
+    chooser.report_cell(0, {id, below(crowd.spread), below(15'00), below(18'00), below(30)});
+  }
+
+  std::clock_t start = std::clock();
+  EXPECT(chooser.next_order(0, {0, 0}).kind != scanchooser_Order_survey);
+  return double(std::clock() - start) / CLOCKS_PER_SEC;
+}
+
+static void choosing_does_not_hold_up_the_survey() {
+  EXPECT(seconds_to_choose({.masts = 30, .spread = 360'00, .widest_sector = 90'00, .seconds_to_survey = 2}) < 1);
+}
+
 static void a_refused_call_leaves_the_chooser_working() {
   radar::Chooser chooser(site_settings(), 0);
   radar::Sweep sweep = chooser.next_order(second, east).survey;
@@ -159,6 +193,7 @@ int main() {
   cells_split_merge_and_die();
   a_sector_stops_short_of_the_town();
   the_growing_cell_is_found_among_a_thousand();
+  choosing_does_not_hold_up_the_survey();
   a_refused_call_leaves_the_chooser_working();
   no_argument_ends_the_process();
   a_blank_sweep_is_refused();
