@@ -126,6 +126,17 @@ static void choosing_does_not_hold_up_the_survey() {
   EXPECT(seconds_to_choose({.masts = 30, .spread = 360'00, .widest_sector = 90'00, .seconds_to_survey = 2}) < 1);
 }
 
+// The limit leaves room for a slower machine.
+static void choosing_is_quick_in_any_crowd() {
+  for (int masts : {2, 30}) {
+    for (int spread : {1, 70'00, 360'00}) {
+      for (int widest : {90'00, 360'00}) {
+        for (int seconds : {2, 30, 3000}) EXPECT(seconds_to_choose({masts, spread, widest, seconds}) < 5);
+      }
+    }
+  }
+}
+
 static void a_refused_call_leaves_the_chooser_working() {
   radar::Chooser chooser(site_settings(), 0);
   radar::Sweep sweep = chooser.next_order(second, east).survey;
@@ -193,6 +204,7 @@ int main() {
   cells_split_merge_and_die();
   a_sector_stops_short_of_the_town();
   the_growing_cell_is_found_among_a_thousand();
+  choosing_is_quick_in_any_crowd();
   choosing_does_not_hold_up_the_survey();
   a_refused_call_leaves_the_chooser_working();
   no_argument_ends_the_process();
