@@ -45,8 +45,8 @@ through its width in its direction, and pass it back unchanged to `finish_sweep`
 to date with `report_cell`, `split_cell`, `merge_cells` and `remove_cell`.
 
 - Make each forbidden zone wide enough for the beam, since it's compared with where the dish points.
-- Make `antenna.settling` cover your own delay for each sweep. A sector scan that falls so far
-  behind its estimate that it no longer fits is dropped.
+- Make `antenna.settling` cover your own delay for each sweep, including the time that `next_order`
+  takes. A sector scan that falls so far behind its estimate that it no longer fits is dropped.
 - A bad angle, id, time, sweep or order of events throws `radar::Refused`, and the constructor throws
   `std::invalid_argument` for bad settings. Go through chooser.hpp, since the C functions beneath it end
   the process if a time or a field of a sweep is out of range.
@@ -60,8 +60,10 @@ second wins. A cell's urgency is
     ((1 + growth / 10) × (seconds since its last scan + 10))²
 
 where growth is in percent per minute, and counts as 0 for a decaying cell. So the radar favors
-growing cells, but a steady one's turn comes as it waits. Choosing took 3 ms among 100 cells, 30 ms
-among 300 and 0.3 s among 1,000. NOTES.md has the smaller rules, and four open questions.
+growing cells, but a steady one's turn comes as it waits.
+
+Choosing took 2 ms among 100 cells and 70 ms among 1,000, or 15 ms and 0.35 s with 30 zones. The worst
+that was found, with no limit on a sector's width either, was 1.3 s. NOTES.md has the smaller rules, and four open questions.
 
 ## What's proved
 For all settings, and any sequence of calls, as long as the times stay within the clock's range:

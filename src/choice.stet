@@ -4,7 +4,8 @@ import ./antenna { Antenna, Pointing, Sweep, scan_micros }
 import ./cells { Cell, Track, Tracks }
 import ./scans { is_allowed, plan }
 import ./sectors {
-  Sector, counts_for, is_in_view, is_swept, is_visible, lone_sector, sectors_from, tilts_up_to,
+  Candidate, Sector, counts_for, is_in_view, is_swept, is_visible, lone_sector, sectors_from,
+  tilts_up_to,
 }
 import ./settings { Settings }
 import ./sky { Azimuth, lies_within }
@@ -103,8 +104,10 @@ pub fn best_scan(tracks: Tracks, opening: Opening, settings: Settings) -> Sector
       every i in 0..first { takes_too_long(cells[i], opening, settings) }
     }
 
+    var bound: TimeBound? = none
     for step, candidate in sectors_from(cells, urgencies, first, settings.sectors) {
       invariant if best is none and step > 0 { takes_too_long(cells[first], opening, settings) }
+      invariant step > 0 or bound is none
 
       sector = candidate.sector
       prove counts_for(sector, cells[first], pattern.tilts, settings.forbidden)
@@ -112,9 +115,16 @@ pub fn best_scan(tracks: Tracks, opening: Opening, settings: Settings) -> Sector
         counts_for(sector, track.cell, pattern.tilts, settings.forbidden)
       }
 
+      // Planning is slow, so it's skipped for a sector that can't fit or can't win.
+      if bound is some(known) and known.applies_to(sector) {
+        if known.least > opening.survey_due - opening.now { continue }
+        if score_of(candidate, known.least) <= best_score { continue }
+      }
+
       sweeps = plan_sector(sector, settings, opening.from.azimuth)
+      bound = TimeBound(sector, sweeps, settings.antenna)
       time = opening.fit(sweeps, settings.antenna) else continue
-      score = candidate.urgency / max(time, least_cost).float_seconds()
+      score = score_of(candidate, time)
       if best is none or score > best_score {
         (best, best_score) = (SectorScan { sector, sweeps }, score)
       }
@@ -122,6 +132,31 @@ pub fn best_scan(tracks: Tracks, opening: Opening, settings: Settings) -> Sector
   }
 
   best
+}
+
+// The part of a sector's time that doesn't depend on which end each tilt begins at. A wider or
+// taller sector with the same start sweeps, skips and climbs at least as much, so it's no quicker.
+type TimeBound { sector: Sector, least: Duration }
+
+fn TimeBound.new(sector: Sector, sweeps: [Sweep], antenna: Antenna) -> TimeBound {
+  var least = 0s
+  for index, sweep in sweeps {
+    var from = if index == 0 { sweep.start() } else { sweeps[index - 1].end() }
+    if from.elevation != sweep.elevation { from.azimuth = sweep.start().azimuth }
+    least += antenna.sweep_time(from, sweep)
+  }
+
+  TimeBound { sector, least }
+}
+
+fn TimeBound.applies_to(self, other: Sector) -> Bool {
+  other.azimuths.start == @sector.azimuths.start
+    and other.azimuths.width >= @sector.azimuths.width
+    and other.top >= @sector.top
+}
+
+fn score_of(candidate: Candidate, time: Duration) -> F64 {
+  candidate.urgency / max(time, least_cost).float_seconds()
 }
 
 // No scan is scored as quicker than this. One that takes no time would otherwise win forever.
