@@ -42,6 +42,7 @@ pub type Chooser {
   claim every sweep in @survey { is_allowed(sweep, @settings.forbidden) }
   claim every sweep in @remaining { is_allowed(sweep, @settings.forbidden) }
   claim every sweep in @survey { sweep.speed == @settings.survey.speed }
+  claim every sweep in @survey { @settings.survey.tilts.has(sweep.elevation) }
   claim every sweep in @remaining { sweep.speed == pattern_of(@settings, @is_surveying).speed }
   claim if @is_surveying { not @remaining.is_empty() }
   // **Schedule.** However many surveys were late or missed, the next is due at a scheduled time.
@@ -114,6 +115,11 @@ export fn Chooser.new(settings: Settings, first_survey: Moment) -> Chooser fails
         and settings.antenna.scan_time(last.end(), sweeps) <= settings.survey_period)
   }
 
+  // The survey that's kept is one that fits.
+  claim if succeeds and result.survey.last() is some(last) {
+    settings.antenna.scan_time(last.end(), result.survey) <= settings.survey_period
+  }
+
   if settings.mistake() is some(mistake) { fail mistake }
 
   survey = plan_survey(settings.survey, settings.forbidden)
@@ -126,7 +132,11 @@ export fn Chooser.new(settings: Settings, first_survey: Moment) -> Chooser fails
 }
 
 // Returns when the next survey should begin, or when the one that's under way should have.
-export fn Chooser.survey_due(self) -> Moment { @survey_due }
+export fn Chooser.survey_due(self) -> Moment {
+  claim result == @survey_due
+
+  @survey_due
+}
 
 // Says what the radar should do now. Ask whenever the antenna is free. A sweep that wasn't reported
 // as finished is taken to have failed, and may be ordered again.

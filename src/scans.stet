@@ -88,7 +88,10 @@ fn cross(arcs: [Arc], elevation: Elevation, speed: Speed, from: Azimuth) -> List
 // Returns the sweeps of a survey, which takes in the whole sky apart from the zones.
 pub fn plan_survey(pattern: Pattern, zones: [Zone]) -> List<Sweep> {
   claim every sweep in result { is_allowed(sweep, zones) }
-  claim every sweep in result { sweep.speed == pattern.speed }
+  claim every sweep in result {
+    sweep.speed == pattern.speed and pattern.tilts.has(sweep.elevation)
+  }
+
   claim is_whole_sky(result, pattern.tilts, zones)
 
   // The antenna has to stop at a zone anyway, so starting a circle there saves a second stop. The
