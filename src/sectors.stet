@@ -53,6 +53,14 @@ pub fn sectors_from(
   claim result.size >= 1 and result[0].sector == lone_sector(cells[first], rules.margin)
   claim every candidate in result { encloses(candidate.sector, cells[first]) }
 
+  // Neighbors take no margin from the first cell, and don't widen it beyond the limit.
+  claim every candidate in result {
+    azimuths = candidate.sector.azimuths
+    least = result[0].sector.azimuths
+    azimuths.start == least.start
+      and least.width <= azimuths.width <= max(least.width, rules.widest + 2 * rules.margin)
+  }
+
   leader = cells[first]
   leader_height = rules.height_of(leader)
   followers = followers_of(cells, urgencies, first, rules)
@@ -63,7 +71,8 @@ pub fn sectors_from(
     var width: Width = leader.azimuths.width, top: Elevation = leader.top
     var height = leader_height, urgency = urgencies[first]
     for follower in followers {
-      invariant width >= leader.azimuths.width and top >= leader.top
+      invariant leader.azimuths.width <= width <= max(leader.azimuths.width, rules.widest)
+      invariant top >= leader.top
 
       if follower.height > ceiling { continue }
       (top, height) = (max(top, follower.top), max(height, follower.height))
@@ -91,6 +100,9 @@ fn followers_of(
   rules: SectorRules,
 ) -> List<Follower> {
   require first < cells.size, urgencies.size == cells.size
+  claim every follower in result {
+    follower.reach <= max(cells[first].azimuths.width, rules.widest)
+  }
 
   leader = cells[first]
   leader_height = rules.height_of(leader)

@@ -35,6 +35,12 @@ test "a cell in front of a wider one doesn't narrow the sector" {
     == [(900, 3200, 100), (900, 3700, 100), (900, 3200, 400), (900, 3700, 400)]
 }
 
+test "a wide cell bridges the gap to a narrow one that ends before it" {
+  cells = [cell(1000, 500, 100), cell(1800, 3000, 100), cell(3000, 500, 100)]
+  expect shapes(cells, 0) == [(900, 700, 100), (900, 4000, 100)]
+  expect sectors_from(cells, [1.0, 2.0, 4.0], 0, rules).map(one => one.urgency) == [1.0, 7.0]
+}
+
 test "a sector stops at its width limit, but a wider cell still gets one" {
   cells = [cell(1000, 3000, 100), cell(4000, 3000, 100), cell(7000, 9000, 100)]
   expect shapes(cells, 0) == [(900, 3200, 100), (900, 6200, 100)]
