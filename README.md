@@ -52,18 +52,19 @@ to date with `report_cell`, `split_cell`, `merge_cells` and `remove_cell`.
   the process if a time or a field of a sweep is out of range.
 
 ## How it chooses
-Each cell is a possible sector, and so is each run of neighbors. A sector is swept at each tilt up to
-the first that tops its cells, with the forbidden parts cut out. Its time is estimated from the
-motors' speeds and accelerations. Of those that fit, the one that relieves the most urgency per
-second wins. A cell's urgency is
+Each cell is a possible sector, and so is each group of neighbors, whatever other cells lie among
+them. A sector is swept at each tilt up to the first that tops its cells, with the forbidden parts cut
+out. Its time is estimated from the motors' speeds and accelerations. Of those that fit, the one that
+relieves the most urgency per second wins. A cell's urgency is
 
     ((1 + growth / 10) × (seconds since its last scan + 10))²
 
 where growth is in percent per minute, and counts as 0 for a decaying cell. So the radar favors
-growing cells, but a steady one's turn comes as it waits.
+growing cells. A steady one gains on them as it waits, but the next survey may come before its turn.
 
 Choosing took 2 ms among 100 cells and 70 ms among 1,000, or 15 ms and 0.35 s with 30 zones. The worst
-that was found, with no limit on a sector's width either, was 1.3 s. NOTES.md has the smaller rules, and four open questions.
+that was found, with no limit on a sector's width either, was 1.3 s. NOTES.md has the smaller rules,
+and the open questions.
 
 ## What's proved
 For all settings, and any sequence of calls, as long as the times stay within the clock's range:
@@ -75,11 +76,13 @@ For all settings, and any sequence of calls, as long as the times stay within th
   dish to settle. A sweep's is enough to run it from rest to rest. In each case 2 µs less wouldn't be.
   No sweep is faster than its motor.
 - **Surveys.** One is ordered from the moment that the antenna has to leave for it, and nothing else is
-  until all its sweeps are finished. They cover every allowed azimuth at each survey tilt. The next is
-  due at the first time on the original schedule that hasn't passed, however many were missed.
+  until all its sweeps are finished. They cover every allowed azimuth at each survey tilt, use no other
+  tilt, and are estimated to fit in the period. The next is due at the first time on the original
+  schedule that hasn't passed, however many were missed, and `survey_due` returns that time.
 - **Progress.** Between surveys, a sector scan goes on from its first unfinished sweep for as long as
   the rest of it fits. The radar waits only if there's no time for the scan that it would plan for any
-  one cell that's in view. A cell is in view if some of it may be swept, at one of the scan's tilts.
+  one cell that's in view. A cell is in view if some of it may be swept, at the lowest tilt or at
+  one that's no higher than its top.
 - **Cells.** A cell is kept with the angles and growth that were last reported. When it splits, both
   parts get its last scan time. A merged cell gets the earlier of the two. No other cell is touched.
 - **Which cells a scan counts for.** A survey counts for every cell that was in view when it began. A
@@ -98,12 +101,14 @@ believe your reports, and rely on your program to do what it's told, with the tr
 sweeps.
 
 ## What's only tested
-- How neighbors are combined, and which of the sectors that fit wins.
+- How neighbors are combined, and which of the sectors that fit wins. A model tries every group of six
+  generated cells, and the chosen scan has to be its best.
+- That choosing is quick, among 1,000 cells.
 - That a scan zigzags upward, and that among zones that rise from the ground, a survey only stops at
   one or after a whole circle. A plan isn't always the quickest possible.
 - That a whole run begins each survey on time. afternoon.tests moves generated antennas by physics of
   its own, while cells move, split, merge and die, sweeps are lost and the control program stalls.
-- Which reason a refusal gives, and that `survey_due` returns the time that the chooser keeps.
+- Which reason a refusal gives.
 - The C++ code.
 
 The ranges of the numbers that C++ passes in are checked at run time, on every call.

@@ -13,7 +13,8 @@ pub data SectorRules {
   margin: Width,
   // Cells are neighbors if no more azimuth than this lies between them.
   neighbor_gap: Width,
-  // Cells aren't combined into anything wider, before the margins. A wider cell is scanned alone.
+  // Cells aren't combined into anything wider, before the margins. A wider cell only shares its
+  // scan with those inside it.
   widest: Width,
 }
 
