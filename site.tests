@@ -1,4 +1,4 @@
-// A small radar that the tests share.
+// The radars that the tests share: a small one, and the demo's.
 
 import ./src/antenna { Antenna, Axis }
 import ./src/scans { Pattern }
@@ -24,6 +24,27 @@ pub const site = Settings {
   sectors: SectorRules {
     pattern: Pattern { tilts: [50, 300, 550], speed: 1000 },
     margin: 100,
+    neighbor_gap: 1000,
+    widest: 9000,
+  },
+}
+
+// The same as hosts/cpp/site.hpp.
+pub const demo_site = Settings {
+  antenna: Antenna {
+    azimuth: Axis { top_speed: 3000, acceleration: 2000 },
+    elevation: Axis { top_speed: 1500, acceleration: 1500 },
+    settling: 500ms,
+  },
+  forbidden: [
+    Zone { azimuths: Arc { start: 35_000, width: 2500 }, lowest: -9000, highest: 400 },
+    Zone { azimuths: Arc { start: 20_000, width: 400 }, lowest: -9000, highest: 1000 },
+  ],
+  survey: Pattern { tilts: [50, 200, 450, 900, 1600], speed: 2000 },
+  survey_period: 6m,
+  sectors: SectorRules {
+    pattern: Pattern { tilts: [50, 150, 250, 400, 600, 800, 1100, 1400, 1800], speed: 1600 },
+    margin: 200,
     neighbor_gap: 1000,
     widest: 9000,
   },

@@ -1,0 +1,68 @@
+// Checks which cells a scan counts for, on the demo's radar, using only the exports.
+
+import ./scanchooser { Chooser }
+import ./site { at, demo_site }
+import ./src/antenna { Sweep }
+import ./src/reports { Detection, Position }
+import ./src/settings { Settings }
+import ./src/sky { Arc, full_turn }
+
+const parked = Position { azimuth: 0, elevation: 0 }
+
+// A low, growing cell that reaches clockwise from `start` to `end`.
+fn storm(id: u64, start: Int, end: Int) -> Detection {
+  Detection { id, start, width: (end - start).floor_mod(full_turn), top: 100, growth: 25 }
+}
+
+// The usual cell's scan goes from 58° to 72° at 0.5°, and back at 1.5°.
+fn with_cell(cell: Detection = storm(1, 6000, 7000), settings: Settings = demo_site) -> Chooser {
+  var chooser = Chooser.new(settings, at(300s))
+  chooser.report_cell(at(0s), cell)
+  chooser
+}
+
+fn Chooser.sector_order(edit self, now: Duration) -> Sweep {
+  :sector(sweep) = @next_order(at(now), parked) else panic("no sector was ordered")
+  sweep
+}
+
+// Asks for a sector's sweep at one time, and finishes it at another.
+fn Chooser.run_sweep(edit self, from: Duration, until: Duration) {
+  sweep = @sector_order(from)
+  @finish_sweep(at(until), sweep)
+}
+
+test "a scan counts for a cell that has moved or grown only if it still touches the sector" {
+  (moved, last_scan) = each(
+    (storm(1, 7201, 8200), 0s),
+    (storm(1, 7200, 8200), 9s),
+    (storm(1, 4800, 5799), 0s),
+    (storm(1, 4800, 5800), 9s),
+    (Detection { ..storm(1, 5000, 10_000), top: 1800 }, 9s),
+  )
+  var chooser = with_cell()
+  chooser.run_sweep(0s, 6s)
+  last = chooser.sector_order(6s)
+  chooser.report_cell(at(7s), moved)
+  chooser.finish_sweep(at(9s), last)
+  expect chooser.last_scan(1) == at(last_scan)
+}
+
+test "each part of a split has to touch the sector by itself" {
+  var chooser = with_cell()
+  chooser.run_sweep(0s, 6s)
+  chooser.split_cell(1, storm(1, 6000, 6500), storm(2, 18_000, 19_000))
+  expect chooser.last_scan(1) == at(0s) and chooser.last_scan(2) == at(0s)
+  chooser.run_sweep(6s, 9s)
+  expect chooser.last_scan(1) == at(9s) and chooser.last_scan(2) == at(0s)
+}
+
+test "a cell can stay in a sector that crosses north, or leave it" {
+  (moved, last_scan) = each((storm(1, 600, 1600), 9s), (storm(1, 34_000, 35_200), 0s))
+  var chooser = with_cell(storm(1, 35_500, 500), Settings { ..demo_site, forbidden: [] })
+  expect chooser.sector_order(0s).azimuths == Arc { start: 35_300, width: 1400 }
+  chooser.run_sweep(0s, 6s)
+  chooser.report_cell(at(7s), moved)
+  chooser.run_sweep(7s, 9s)
+  expect chooser.last_scan(1) == at(last_scan)
+}
