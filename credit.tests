@@ -66,3 +66,39 @@ test "a cell can stay in a sector that crosses north, or leave it" {
   chooser.run_sweep(7s, 9s)
   expect chooser.last_scan(1) == at(last_scan)
 }
+
+// These are on a grid as wide as the margin, so that a cell often just touches a sector.
+type Step = Int where 0 <= it < 180
+data Span { start: Step, width: Step }
+
+fn Span.cell(self, id: u64) -> Detection { storm(id, @start * 200, (@start + @width) * 200) }
+
+// Steps through the cell, looking for an azimuth that the sweep has too.
+fn touches(cell: Detection, sweep: Sweep) -> Bool {
+  for azimuth in cell.start..=cell.start + cell.width by 200 {
+    if (azimuth - sweep.azimuths.start).floor_mod(full_turn) <= sweep.azimuths.width { return true }
+  }
+
+  false
+}
+
+test "wherever its cells move, split or merge, a scan counts for just those that end up touching it" (
+  spans: [Span; 5],
+) {
+  var chooser = with_cell(spans[0].cell(1), Settings { ..demo_site, forbidden: [] })
+  chooser.run_sweep(0s, 6s)
+  last = chooser.sector_order(6s)
+
+  // Cell 1 moves, cell 2 splits off, and cell 3 is a merger. On the way, they all take a detour.
+  detour = spans[4]
+  chooser.split_cell(1, detour.cell(1), detour.cell(3))
+  chooser.split_cell(3, spans[2].cell(2), detour.cell(3))
+  chooser.split_cell(3, detour.cell(3), detour.cell(4))
+  chooser.merge_cells(3, 4, spans[3].cell(3))
+  chooser.report_cell(at(7s), spans[1].cell(1))
+
+  chooser.finish_sweep(at(9s), last)
+  for cell in [spans[1].cell(1), spans[2].cell(2), spans[3].cell(3)] {
+    expect chooser.last_scan(cell.id) == at(if touches(cell, last) { 9s } else { 0s })
+  }
+}

@@ -9,7 +9,8 @@ import ./src/choice { Opening, best_scan, ends_in_time, no_cell_fits }
 import ./src/physics { can_travel }
 import ./src/reports { Detection, Position, Refusal, is_as_reported }
 import ./src/scans {
-  Pattern, allowed_sweep_is_safe, is_allowed, is_whole_sky, never_points_into, plan_survey,
+  Pattern, allowed_sweep_is_safe, is_allowed, is_missed_by, is_whole_sky, never_points_into,
+  plan_survey,
 }
 import ./src/sectors { are_marked_for, is_in_view, is_scanned_by, whole_sky }
 import ./src/settings { BadSettings, Settings, is_sound }
@@ -286,6 +287,14 @@ export fn Chooser.finish_sweep(edit self, now: Moment, sweep: Sweep) fails Refus
     if @last_scan(id) != track.last_scan {
       tilts = pattern_of(@settings, old @is_surveying).tilts
       is_scanned_by(@finished, track.origins, tilts, @settings.forbidden)
+    }
+  }
+
+  // Nor does one count if it's now wholly in open sky that those sweeps never reached.
+  claim every id, track in old @tracks {
+    if @last_scan(id) != track.last_scan {
+      lowest = pattern_of(@settings, old @is_surveying).tilts[0]
+      not is_missed_by(@finished, track.cell.azimuths, lowest, @settings.forbidden)
     }
   }
 

@@ -50,6 +50,15 @@ pub spec fn sweeps_across(sweeps: [Sweep], arc: Arc, tilt: Int, zones: [Zone]) -
   }
 }
 
+// Whether all of the arc could have been swept at this tilt, and none of it is.
+pub spec fn is_missed_by(sweeps: [Sweep], arc: Arc, tilt: Int, zones: [Zone]) -> Bool {
+  every azimuth in 0..full_turn {
+    if covers(arc, azimuth) {
+      not is_forbidden(zones, azimuth, tilt) and not passes_over(sweeps, azimuth, tilt)
+    }
+  }
+}
+
 // Returns sweeps over all of `arc` that's allowed at each tilt, for an antenna that's at `from`.
 pub fn plan(
   arc: Arc,
