@@ -87,7 +87,9 @@ For all settings, and any sequence of calls, as long as the times stay within th
   parts get its last scan time. A merged cell gets the earlier of the two. No other cell is touched.
 - **Which cells a scan counts for.** A survey counts for every cell that was in view when it began. A
   sector scan counts for those that were in view and inside its sector, and it begins with at least one.
-  A cell still counts if it moves or splits, a merged cell only if both halves did, and a new cell doesn't.
+  The parts of a split count too, a merged cell only if both halves were in the scan, and a new cell
+  doesn't. When a sector scan ends, it counts for just those of them that, as last reported, still share
+  an azimuth with its sector, margins and forbidden parts included.
 - **Scan times.** A cell counts as scanned only at a scan's last sweep. By then, sweeps that were
   reported as finished have passed over all its allowed azimuths, at each tilt up to the first that
   tops it. That's the cell, or the cells that it came from, **as last reported before the scan began**.

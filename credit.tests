@@ -67,6 +67,15 @@ test "a cell can stay in a sector that crosses north, or leave it" {
   expect chooser.last_scan(1) == at(last_scan)
 }
 
+test "the sector includes the part of it that's forbidden" {
+  (moved, last_scan) = each((storm(1, 500, 800), 9s), (storm(1, 500, 799), 0s))
+  var chooser = with_cell(storm(1, 1000, 2000))
+  chooser.run_sweep(0s, 6s)
+  chooser.report_cell(at(7s), moved)
+  chooser.run_sweep(7s, 9s)
+  expect chooser.last_scan(1) == at(last_scan)
+}
+
 // These are on a grid as wide as the margin, so that a cell often just touches a sector.
 type Step = Int where 0 <= it < 180
 data Span { start: Step, width: Step }

@@ -10,10 +10,11 @@ import ./src/physics { can_travel }
 import ./src/reports { Detection, Position, Refusal, is_as_reported }
 import ./src/scans {
   Pattern, allowed_sweep_is_safe, is_allowed, is_missed_by, is_whole_sky, never_points_into,
-  plan_survey,
+  plan_survey, sweeps_across,
 }
 import ./src/sectors { are_marked_for, is_in_view, is_scanned_by, whole_sky }
 import ./src/settings { BadSettings, Settings, is_sound }
+import ./src/sky { Arc, share_an_azimuth }
 
 pub type Order =
   // Travel to this sweep of a sector scan with the transmitter off, run it, and report it.
@@ -33,6 +34,8 @@ pub type Chooser {
   remaining: List<Sweep> = [],
   // The sweeps of the latest scan that have been reported as finished.
   finished: ProofOnly<List<Sweep>> = proof_only([]),
+  // The azimuths of the latest scan's sector, margins included. A survey's are the full circle.
+  azimuths: Arc = whole_sky.azimuths,
   is_surveying: Bool = false,
   latest_time: Moment? = none,
   first_survey: ProofOnly<Moment>,
@@ -45,7 +48,14 @@ pub type Chooser {
   claim every sweep in @survey { sweep.speed == @settings.survey.speed }
   claim every sweep in @survey { @settings.survey.tilts.has(sweep.elevation) }
   claim every sweep in @remaining { sweep.speed == pattern_of(@settings, @is_surveying).speed }
-  claim if @is_surveying { not @remaining.is_empty() }
+  claim if @is_surveying {
+    not @remaining.is_empty() and @azimuths == whole_sky.azimuths
+  }
+  // The scan that's under way sweeps all that's allowed of its azimuths.
+  claim if not @remaining.is_empty() {
+    lowest = pattern_of(@settings, @is_surveying).tilts[0]
+    sweeps_across(@finished + @remaining, @azimuths, lowest, @settings.forbidden)
+  }
   // **Schedule.** However many surveys were late or missed, the next is due at a scheduled time.
   claim is_scheduled(@survey_due, @first_survey, @settings.survey_period)
   // **Targets.** The scan that's under way passes over each of them, if it's run to its end.
@@ -72,6 +82,7 @@ pub type Chooser {
   claim every method except [next_order, finish_sweep] {
     @remaining == old @remaining
       and @finished == old @finished
+      and @azimuths == old @azimuths
       and @is_surveying == old @is_surveying
   }
   // Only a report about cells adds one, removes one, or changes its angles or growth.
@@ -164,7 +175,10 @@ export fn Chooser.next_order(edit self, now: Moment, antenna: Position) -> Order
   claim if succeeds and result is not :survey(_) and antenna.checked() is some(from) {
     opening = Opening { now, from, survey_due: @survey_due, to: @survey[0].start() }
     if ends_in_time(opening, old @remaining, @settings.antenna) {
-      result is :sector(_) and @remaining == old @remaining and identical(@tracks, old @tracks)
+      result is :sector(_)
+        and @remaining == old @remaining
+        and @azimuths == old @azimuths
+        and identical(@tracks, old @tracks)
     }
   }
 
@@ -210,6 +224,7 @@ export fn Chooser.next_order(edit self, now: Moment, antenna: Position) -> Order
     if not ends_in_time(opening, old @remaining, @settings.antenna) {
       best_scan(old @tracks, opening, @settings) is some(scan)
         and @remaining == scan.sweeps
+        and @azimuths == scan.sector.azimuths
         and are_marked_for(
           scan.sector, @tracks, @settings.sectors.pattern.tilts, @settings.forbidden,
         )
@@ -236,7 +251,7 @@ export fn Chooser.next_order(edit self, now: Moment, antenna: Position) -> Order
   departure = @departure(from)
   if now >= departure {
     whole_sky.mark_targets(edit @tracks, @settings.survey.tilts, @settings.forbidden)
-    (@finished, @remaining) = (proof_only([]), @survey)
+    (@finished, @remaining, @azimuths) = (proof_only([]), @survey, whole_sky.azimuths)
     @is_surveying = true
     return :survey(@remaining[0])
   }
@@ -248,16 +263,17 @@ export fn Chooser.next_order(edit self, now: Moment, antenna: Position) -> Order
   @remaining.clear()
   scan = best_scan(@tracks, opening, @settings) else return :wait(departure)
   scan.sector.mark_targets(edit @tracks, @settings.sectors.pattern.tilts, @settings.forbidden)
-  (@finished, @remaining) = (proof_only([]), scan.sweeps)
+  (@finished, @remaining, @azimuths) = (proof_only([]), scan.sweeps, scan.sector.azimuths)
   :sector(@remaining[0])
 }
 
 // Reports that the sweep that was ordered has been run to its end. If it was the last of its scan,
-// the scan's cells count as scanned at `now`.
+// those of the scan's cells that still touch its sector count as scanned at `now`.
 export fn Chooser.finish_sweep(edit self, now: Moment, sweep: Sweep) fails Refusal {
   claim fails == ((old self).is_past(now) or (old @remaining).first() != sweep)
   claim if fails { identical(self, old self) } else { @remaining == (old @remaining)[1..] }
   claim if succeeds { @latest_time == now }
+  claim @azimuths == old @azimuths
 
   // **Surveys.** One goes on until its last sweep, and only that moves the schedule on.
   claim @is_surveying == (old @is_surveying and not @remaining.is_empty())
@@ -273,9 +289,13 @@ export fn Chooser.finish_sweep(edit self, now: Moment, sweep: Sweep) fails Refus
     @survey_due - @settings.survey_period < now
   }
 
-  // **Scan times.** Only a scan's last sweep changes any, and only those of its targets.
+  // **Scan times.** Only a scan's last sweep changes any, and only for targets that touch its
+  // sector.
   claim every id, track in old @tracks {
-    is_scanned = succeeds and @remaining.is_empty() and track.is_target
+    is_scanned = succeeds
+      and @remaining.is_empty()
+      and track.is_target
+      and (old @is_surveying or share_an_azimuth(old @azimuths, track.cell.azimuths))
     @last_scan(id) == if is_scanned { now } else { track.last_scan }
   }
 
@@ -307,7 +327,7 @@ export fn Chooser.finish_sweep(edit self, now: Moment, sweep: Sweep) fails Refus
   if not @remaining.is_empty() { return }
 
   for _, edit track in @tracks {
-    if track.is_target { track.last_scan = now }
+    if track.is_target and @azimuths.overlaps(track.cell.azimuths) { track.last_scan = now }
   }
 
   if @is_surveying {

@@ -301,7 +301,7 @@ test "a survey counts for every cell but a hidden one" {
   expect chooser.last_scan(3) == at(20s)
 }
 
-test "a cell that splits or moves during its scan still counts, and a newcomer doesn't" {
+test "a cell that splits or moves within its sector still counts, and a newcomer doesn't" {
   var chooser = with_two_cells()
   _ = chooser.sweep_sector(at(30s))
   chooser.split_cell(1, storm(3, 8500), storm(4, 9600))

@@ -40,6 +40,10 @@ pub spec fn lies_within(inner: Arc, outer: Arc) -> Bool {
   }
 }
 
+pub spec fn share_an_azimuth(one: Arc, other: Arc) -> Bool {
+  any azimuth in 0..full_turn { covers(one, azimuth) and covers(other, azimuth) }
+}
+
 pub spec fn is_partly_open(arc: Arc, elevation: Int, zones: [Zone]) -> Bool {
   any azimuth in 0..full_turn {
     covers(arc, azimuth) and not is_forbidden(zones, azimuth, elevation)
@@ -67,6 +71,16 @@ pub fn Arc.contains(self, inner: Arc) -> Bool {
   }
 
   @width == full_turn or clockwise_angle(@start, inner.start) + inner.width <= @width
+}
+
+// Returns whether the arcs share an azimuth, even if it's only an end of each.
+pub fn Arc.overlaps(self, other: Arc) -> Bool {
+  claim result == share_an_azimuth(self, other) by {
+    prove covers(self, @start) and covers(other, other.start)
+  }
+
+  clockwise_angle(@start, other.start) <= @width
+    or clockwise_angle(other.start, @start) <= other.width
 }
 
 // Adds `margin` at each end, up to a full circle.
