@@ -33,7 +33,7 @@ pub type Chooser {
   // The unfinished sweeps of the scan that's under way.
   remaining: List<Sweep> = [],
   // The sweeps of the latest scan that have been reported as finished.
-  finished: ProofOnly<List<Sweep>> = proof_only([]),
+  reported: ProofOnly<List<Sweep>> = proof_only([]),
   // The azimuths of the latest scan's sector, margins included. A survey's are the full circle.
   azimuths: Arc = whole_sky.azimuths,
   is_surveying: Bool = false,
@@ -54,7 +54,7 @@ pub type Chooser {
   // The scan that's under way sweeps all that's allowed of its azimuths.
   claim if not @remaining.is_empty() {
     lowest = pattern_of(@settings, @is_surveying).tilts[0]
-    sweeps_across(@finished + @remaining, @azimuths, lowest, @settings.forbidden)
+    sweeps_across(@reported + @remaining, @azimuths, lowest, @settings.forbidden)
   }
   // **Schedule.** However many surveys were late or missed, the next is due at a scheduled time.
   claim is_scheduled(@survey_due, @first_survey, @settings.survey_period)
@@ -62,7 +62,7 @@ pub type Chooser {
   claim every _, track in @tracks {
     if track.is_target and not @remaining.is_empty() {
       tilts = pattern_of(@settings, @is_surveying).tilts
-      is_scanned_by(@finished + @remaining, track.origins, tilts, @settings.forbidden)
+      is_scanned_by(@reported + @remaining, track.origins, tilts, @settings.forbidden)
     }
   }
   claim every id, track in @tracks { track.cell.id == id }
@@ -74,14 +74,14 @@ pub type Chooser {
       and @first_survey == old @first_survey
   }
   // Only a finished sweep moves a survey along, or the time of the next one.
-  claim every method except [finish_sweep] {
+  claim every method except [finish_sweep, move_past] {
     @survey_due == old @survey_due
       and if old @is_surveying { @is_surveying and @remaining == old @remaining }
   }
   // No report about cells drops or skips a sweep.
-  claim every method except [next_order, finish_sweep] {
+  claim every method except [next_order, finish_sweep, move_past] {
     @remaining == old @remaining
-      and @finished == old @finished
+      and @reported == old @reported
       and @azimuths == old @azimuths
       and @is_surveying == old @is_surveying
   }
@@ -90,7 +90,7 @@ pub type Chooser {
     keeps_cells(old @tracks, @tracks)
   }
   // Only a call that's given the time moves the clock.
-  claim every method except [next_order, finish_sweep, report_cell] {
+  claim every method except [next_order, finish_sweep, move_past, report_cell] {
     @latest_time == old @latest_time
   }
 
@@ -234,10 +234,10 @@ export fn Chooser.next_order(edit self, now: Moment, antenna: Position) -> Order
 
   // A scan that's beginning takes no credit for an earlier one's sweeps, or its view of the cells.
   claim if succeeds and result is not :wait(_) {
-    (@finished == old @finished
+    (@reported == old @reported
         and @remaining == old @remaining
         and identical(@tracks, old @tracks))
-      or (@finished.is_empty() and every _, track in @tracks { track.origins == [track.cell] })
+      or (@reported.is_empty() and every _, track in @tracks { track.origins == [track.cell] })
   }
 
   // **Scan times.** Ordering a scan, or dropping one, doesn't count as scanning anything.
@@ -251,7 +251,7 @@ export fn Chooser.next_order(edit self, now: Moment, antenna: Position) -> Order
   departure = @departure(from)
   if now >= departure {
     whole_sky.mark_targets(edit @tracks, @settings.survey.tilts, @settings.forbidden)
-    (@finished, @remaining, @azimuths) = (proof_only([]), @survey, whole_sky.azimuths)
+    (@reported, @remaining, @azimuths) = (proof_only([]), @survey, whole_sky.azimuths)
     @is_surveying = true
     return :survey(@remaining[0])
   }
@@ -263,7 +263,7 @@ export fn Chooser.next_order(edit self, now: Moment, antenna: Position) -> Order
   @remaining.clear()
   scan = best_scan(@tracks, opening, @settings) else return :wait(departure)
   scan.sector.mark_targets(edit @tracks, @settings.sectors.pattern.tilts, @settings.forbidden)
-  (@finished, @remaining, @azimuths) = (proof_only([]), scan.sweeps, scan.sector.azimuths)
+  (@reported, @remaining, @azimuths) = (proof_only([]), scan.sweeps, scan.sector.azimuths)
   :sector(@remaining[0])
 }
 
@@ -302,11 +302,11 @@ export fn Chooser.finish_sweep(edit self, now: Moment, sweep: Sweep) fails Refus
   claim if not @remaining.is_empty() { identical(@tracks, old @tracks) }
 
   // No cell counts as scanned unless finished sweeps passed over it, as it was when they began.
-  claim if succeeds { @finished == old @finished + [sweep] }
+  claim if succeeds { @reported == old @reported + [sweep] }
   claim every id, track in old @tracks {
     if @last_scan(id) != track.last_scan {
       tilts = pattern_of(@settings, old @is_surveying).tilts
-      is_scanned_by(@finished, track.origins, tilts, @settings.forbidden)
+      is_scanned_by(@reported, track.origins, tilts, @settings.forbidden)
     }
   }
 
@@ -314,27 +314,31 @@ export fn Chooser.finish_sweep(edit self, now: Moment, sweep: Sweep) fails Refus
   claim every id, track in old @tracks {
     if @last_scan(id) != track.last_scan {
       lowest = pattern_of(@settings, old @is_surveying).tilts[0]
-      not is_missed_by(@finished, track.cell.azimuths, lowest, @settings.forbidden)
+      not is_missed_by(@reported, track.cell.azimuths, lowest, @settings.forbidden)
     }
   }
 
-  if @is_past(now) { fail :time_went_back }
-  if @remaining.first() != sweep { fail :not_ordered }
-  @latest_time = now
-  _ = @remaining.remove(0)
-  @finished = proof_only(@finished + [sweep])
-  prove @finished + @remaining == old @finished + old @remaining
+  @move_past(now, sweep)
   if not @remaining.is_empty() { return }
 
   for _, edit track in @tracks {
     if track.is_target and @azimuths.overlaps(track.cell.azimuths) { track.last_scan = now }
   }
+}
 
-  if @is_surveying {
+// Takes a sweep that has been reported off its scan. A survey's last moves the schedule on.
+fn Chooser.move_past(edit self, now: Moment, sweep: Sweep) fails Refusal {
+  if @is_past(now) { fail :time_went_back }
+  if @remaining.first() != sweep { fail :not_ordered }
+  @latest_time = now
+  _ = @remaining.remove(0)
+  @reported = proof_only(@reported + [sweep])
+  prove @reported + @remaining == old @reported + old @remaining
+
+  if @is_surveying and @remaining.is_empty() {
     @survey_due = following_survey(@survey_due, @settings.survey_period, now)
+    @is_surveying = false
   }
-
-  @is_surveying = false
 }
 
 // Reports a new cell, or the latest shape and growth of a known one. The radar has only just seen a
