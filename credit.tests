@@ -1,4 +1,4 @@
-// Checks which cells a scan counts for, on the demo's radar, using only the exports.
+// Checks scans whose cells move away or whose sweeps are given up, on the demo's radar.
 
 import ./scanchooser { Chooser }
 import ./site { at, demo_site }
@@ -110,4 +110,79 @@ test "wherever its cells move, split or merge, a scan counts for just those that
   for cell in [spans[1].cell(1), spans[2].cell(2), spans[3].cell(3)] {
     expect chooser.last_scan(cell.id) == at(if touches(cell, last) { 9s } else { 0s })
   }
+}
+
+// Reports a survey's seven sweeps 15 s apart, and returns them. One of them may be given up.
+fn Chooser.survey_from(edit self, start: Duration, given_up: Int? = none) -> List<Sweep> {
+  var sweeps = List<Sweep>(), now = at(start)
+  for index in 0..7 {
+    :survey(sweep) = @next_order(now, parked) else panic("no survey was ordered")
+    now += 15s
+    if index == given_up { @give_up_sweep(now, sweep) } else { @finish_sweep(now, sweep) }
+    sweeps.push(sweep)
+  }
+
+  sweeps
+}
+
+const low_sweep = Sweep {
+  azimuths: Arc { start: 5800, width: 1400 },
+  elevation: 50,
+  turn: :clockwise,
+  speed: 1600,
+}
+
+const high_sweep = Sweep { ..low_sweep, elevation: 150, turn: :anticlockwise }
+
+test "giving up a survey's last sweep moves the schedule on, and frees the radar for storms" {
+  var chooser = with_cell()
+  expect chooser.survey_from(300s, given_up: 6)[6].elevation == 1600
+  expect chooser.survey_due() == at(660s) and chooser.last_scan(1) == at(0s)
+  expect chooser.sector_order(405s) == low_sweep
+}
+
+test "a survey goes on past a sweep that's given up, and the next one is whole and counts" {
+  var chooser = with_cell()
+  sweeps = chooser.survey_from(300s, given_up: 2)
+  expect sweeps[3].elevation == 200
+  expect sweeps[3].start().azimuth == 1501 and sweeps[3].end().azimuth == 19_999
+  expect chooser.last_scan(1) == at(0s)
+
+  expect chooser.survey_from(660s) == sweeps
+  expect chooser.last_scan(1) == at(765s)
+}
+
+test "a sector scan goes on past a sweep that's given up, and its cell is then scanned again" {
+  var chooser = with_cell()
+  expect chooser.sector_order(0s) == low_sweep
+  chooser.give_up_sweep(at(6s), low_sweep)
+  expect chooser.give_up_sweep(at(6s), low_sweep) fails :not_ordered
+  expect chooser.finish_sweep(at(6s), low_sweep) fails :not_ordered
+  expect chooser.sector_order(6s) == high_sweep
+  chooser.finish_sweep(at(9s), high_sweep)
+  expect chooser.last_scan(1) == at(0s)
+
+  expect chooser.sector_order(9s) == low_sweep
+  chooser.run_sweep(9s, 12s)
+  chooser.run_sweep(12s, 15s)
+  expect chooser.last_scan(1) == at(15s)
+}
+
+test "a scan still counts if giving up its sweep was refused" {
+  var chooser = with_cell()
+  chooser.run_sweep(0s, 6s)
+  expect chooser.sector_order(6s) == high_sweep
+  expect chooser.give_up_sweep(at(5s), high_sweep) fails :time_went_back
+  expect chooser.give_up_sweep(at(7s), low_sweep) fails :not_ordered
+  chooser.finish_sweep(at(9s), high_sweep)
+  expect chooser.last_scan(1) == at(9s)
+}
+
+test "the rest of a sector scan is dropped if giving up took so long that it no longer fits" {
+  var chooser = with_cell()
+  expect chooser.sector_order(0s) == low_sweep
+  chooser.give_up_sweep(at(290s), low_sweep)
+  expect chooser.next_order(at(290s), parked) is :wait(_)
+  _ = chooser.survey_from(300s)
+  expect chooser.last_scan(1) == at(405s)
 }

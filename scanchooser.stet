@@ -27,13 +27,15 @@ pub type Order =
 pub type Chooser {
   settings: Settings,
   survey: List<Sweep>,
-  // When the next survey's first sweep should begin. It moves on once that survey is finished.
+  // When the next survey's first sweep should begin. It moves on once that survey has ended.
   survey_due: Moment,
   tracks: Tracks = Map(),
-  // The unfinished sweeps of the scan that's under way.
+  // The sweeps that are left of the scan that's under way.
   remaining: List<Sweep> = [],
-  // The sweeps of the latest scan that have been reported as finished.
+  // The sweeps of the latest scan that have been finished or given up.
   reported: ProofOnly<List<Sweep>> = proof_only([]),
+  // Whether any of those was given up.
+  has_gap: ProofOnly<Bool> = proof_only(false),
   // The azimuths of the latest scan's sector, margins included. A survey's are the full circle.
   azimuths: Arc = whole_sky.azimuths,
   is_surveying: Bool = false,
@@ -51,6 +53,8 @@ pub type Chooser {
   claim if @is_surveying {
     not @remaining.is_empty() and @azimuths == whole_sky.azimuths
   }
+  // **Surveys.** A sweep only leaves one by being reported.
+  claim if @is_surveying { @reported + @remaining == @survey }
   // The scan that's under way sweeps all that's allowed of its azimuths.
   claim if not @remaining.is_empty() {
     lowest = pattern_of(@settings, @is_surveying).tilts[0]
@@ -65,6 +69,8 @@ pub type Chooser {
       is_scanned_by(@reported + @remaining, track.origins, tilts, @settings.forbidden)
     }
   }
+  // A scan with a sweep given up has none, whatever is reported about cells afterward.
+  claim every _, track in @tracks { not (@has_gap and track.is_target) }
   claim every id, track in @tracks { track.cell.id == id }
   // No cell was scanned in the future.
   claim every _, track in @tracks { @latest_time is some(latest) and track.last_scan <= latest }
@@ -73,15 +79,16 @@ pub type Chooser {
       and @survey == old @survey
       and @first_survey == old @first_survey
   }
-  // Only a finished sweep moves a survey along, or the time of the next one.
-  claim every method except [finish_sweep, move_past] {
+  // Only a sweep that's finished or given up moves a survey along, or the time of the next one.
+  claim every method except [finish_sweep, give_up_sweep, move_past] {
     @survey_due == old @survey_due
       and if old @is_surveying { @is_surveying and @remaining == old @remaining }
   }
   // No report about cells drops or skips a sweep.
-  claim every method except [next_order, finish_sweep, move_past] {
+  claim every method except [next_order, finish_sweep, give_up_sweep, move_past] {
     @remaining == old @remaining
       and @reported == old @reported
+      and @has_gap == old @has_gap
       and @azimuths == old @azimuths
       and @is_surveying == old @is_surveying
   }
@@ -90,7 +97,7 @@ pub type Chooser {
     keeps_cells(old @tracks, @tracks)
   }
   // Only a call that's given the time moves the clock.
-  claim every method except [next_order, finish_sweep, move_past, report_cell] {
+  claim every method except [next_order, finish_sweep, give_up_sweep, move_past, report_cell] {
     @latest_time == old @latest_time
   }
 
@@ -150,8 +157,8 @@ export fn Chooser.survey_due(self) -> Moment {
   @survey_due
 }
 
-// Says what the radar should do now. Ask whenever the antenna is free. A sweep that wasn't reported
-// as finished is taken to have failed, and may be ordered again.
+// Says what the radar should do now. Ask whenever the antenna is free. A sweep that was neither
+// finished nor given up is taken to have failed, and may be ordered again.
 export fn Chooser.next_order(edit self, now: Moment, antenna: Position) -> Order fails Refusal {
   claim fails == (antenna.checked() is none or (old self).is_past(now))
   claim if fails { identical(self, old self) } else { @latest_time == now }
@@ -171,7 +178,7 @@ export fn Chooser.next_order(edit self, now: Moment, antenna: Position) -> Order
     ends_in_time(opening, @remaining, @settings.antenna)
   }
 
-  // **Progress.** A sector scan goes on from its first unfinished sweep for as long as it fits.
+  // **Progress.** A sector scan goes on from its first unreported sweep for as long as it fits.
   claim if succeeds and result is not :survey(_) and antenna.checked() is some(from) {
     opening = Opening { now, from, survey_due: @survey_due, to: @survey[0].start() }
     if ends_in_time(opening, old @remaining, @settings.antenna) {
@@ -235,9 +242,12 @@ export fn Chooser.next_order(edit self, now: Moment, antenna: Position) -> Order
   // A scan that's beginning takes no credit for an earlier one's sweeps, or its view of the cells.
   claim if succeeds and result is not :wait(_) {
     (@reported == old @reported
+        and @has_gap == old @has_gap
         and @remaining == old @remaining
         and identical(@tracks, old @tracks))
-      or (@reported.is_empty() and every _, track in @tracks { track.origins == [track.cell] })
+      or (@reported.is_empty()
+        and not @has_gap
+        and every _, track in @tracks { track.origins == [track.cell] })
   }
 
   // **Scan times.** Ordering a scan, or dropping one, doesn't count as scanning anything.
@@ -251,7 +261,8 @@ export fn Chooser.next_order(edit self, now: Moment, antenna: Position) -> Order
   departure = @departure(from)
   if now >= departure {
     whole_sky.mark_targets(edit @tracks, @settings.survey.tilts, @settings.forbidden)
-    (@reported, @remaining, @azimuths) = (proof_only([]), @survey, whole_sky.azimuths)
+    (@remaining, @azimuths) = (@survey, whole_sky.azimuths)
+    (@reported, @has_gap) = (proof_only([]), proof_only(false))
     @is_surveying = true
     return :survey(@remaining[0])
   }
@@ -263,7 +274,8 @@ export fn Chooser.next_order(edit self, now: Moment, antenna: Position) -> Order
   @remaining.clear()
   scan = best_scan(@tracks, opening, @settings) else return :wait(departure)
   scan.sector.mark_targets(edit @tracks, @settings.sectors.pattern.tilts, @settings.forbidden)
-  (@reported, @remaining, @azimuths) = (proof_only([]), scan.sweeps, scan.sector.azimuths)
+  (@remaining, @azimuths) = (scan.sweeps, scan.sector.azimuths)
+  (@reported, @has_gap) = (proof_only([]), proof_only(false))
   :sector(@remaining[0])
 }
 
@@ -273,7 +285,7 @@ export fn Chooser.finish_sweep(edit self, now: Moment, sweep: Sweep) fails Refus
   claim fails == ((old self).is_past(now) or (old @remaining).first() != sweep)
   claim if fails { identical(self, old self) } else { @remaining == (old @remaining)[1..] }
   claim if succeeds { @latest_time == now }
-  claim @azimuths == old @azimuths
+  claim @azimuths == old @azimuths and @has_gap == old @has_gap
 
   // **Surveys.** One goes on until its last sweep, and only that moves the schedule on.
   claim @is_surveying == (old @is_surveying and not @remaining.is_empty())
@@ -301,6 +313,9 @@ export fn Chooser.finish_sweep(edit self, now: Moment, sweep: Sweep) fails Refus
 
   claim if not @remaining.is_empty() { identical(@tracks, old @tracks) }
 
+  // A scan with a sweep given up counts for no cell.
+  claim if @has_gap { keeps_scan_times(old @tracks, @tracks) }
+
   // No cell counts as scanned unless finished sweeps passed over it, as it was when they began.
   claim if succeeds { @reported == old @reported + [sweep] }
   claim every id, track in old @tracks {
@@ -326,7 +341,33 @@ export fn Chooser.finish_sweep(edit self, now: Moment, sweep: Sweep) fails Refus
   }
 }
 
-// Takes a sweep that has been reported off its scan. A survey's last moves the schedule on.
+// Reports that the sweep that was ordered won't be run. Its scan goes on from the next sweep, but
+// counts for no cell.
+export fn Chooser.give_up_sweep(edit self, now: Moment, sweep: Sweep) fails Refusal {
+  claim fails == ((old self).is_past(now) or (old @remaining).first() != sweep)
+  claim if fails { identical(self, old self) } else { @remaining == (old @remaining)[1..] }
+  claim if succeeds {
+    @latest_time == now and @reported == old @reported + [sweep] and @has_gap
+  }
+
+  // **Surveys.** One ends, and moves the schedule on, just as if the sweep had been finished.
+  claim @is_surveying == (old @is_surveying and not @remaining.is_empty())
+  claim @survey_due
+    == if old @is_surveying and not @is_surveying {
+      following_survey(old @survey_due, @settings.survey_period, now)
+    } else {
+      old @survey_due
+    }
+
+  // **Scan times.** None changes, even at a scan's last sweep.
+  claim keeps_scan_times(old @tracks, @tracks)
+
+  @move_past(now, sweep)
+  for _, edit track in @tracks { track.is_target = false }
+  @has_gap = proof_only(true)
+}
+
+// Takes a sweep that's finished or given up off its scan. A survey's last moves the schedule on.
 fn Chooser.move_past(edit self, now: Moment, sweep: Sweep) fails Refusal {
   if @is_past(now) { fail :time_went_back }
   if @remaining.first() != sweep { fail :not_ordered }

@@ -18,7 +18,7 @@ pub data Track {
   last_scan: Moment,
   // Whether the latest scan took in the cell when it began. It's settled then, since a cell that
   // outgrew every scan of it would otherwise never count as scanned, and would hog the radar.
-  // To count, it also has to touch the sector when the scan ends.
+  // To count, it also has to touch the sector when the scan ends. Giving up a sweep clears this.
   is_target: Bool = false,
   // What the cell was when the latest scan began: itself, or the cells that it has since come from
   // by splits and mergers. For one that appeared after that, it's what was first reported.

@@ -12,7 +12,7 @@ pub type Refusal =
   | bad_angle
   // The time is earlier than one that was given before.
   | time_went_back
-  // The finished sweep isn't the next one of the scan that's under way.
+  // The reported sweep isn't the next one of the scan that's under way.
   | not_ordered
   // No cell has this id.
   | unknown_cell
