@@ -88,6 +88,10 @@ class Chooser {
     check(scanchooser_Chooser_finish_sweep(&handle_, checked(now), &checked(sweep)));
   }
 
+  void give_up_sweep(Moment now, const Sweep &sweep) {
+    check(scanchooser_Chooser_give_up_sweep(&handle_, checked(now), &checked(sweep)));
+  }
+
   void report_cell(Moment now, const Detection &cell) {
     check(scanchooser_Chooser_report_cell(&handle_, checked(now), &cell));
   }

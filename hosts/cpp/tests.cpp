@@ -17,14 +17,16 @@ static void expect(bool is_true, const char *condition, int line) {
   std::exit(1);
 }
 
-static bool is_refused(scanchooser_Refusal reason, auto call) {
+static std::optional<scanchooser_Refusal> refusal_of(auto call) {
   try {
     call();
   } catch (const radar::Refused &refused) {
-    return refused.reason == reason;
+    return refused.reason;
   }
-  return false;
+  return std::nullopt;
 }
+
+static bool is_refused(scanchooser_Refusal reason, auto call) { return refusal_of(call) == reason; }
 
 static std::string complaint_about(const radar::Settings &settings) {
   try {
@@ -157,6 +159,41 @@ static void a_blank_sweep_is_refused() {
   chooser.finish_sweep(second, sweep);
 }
 
+constexpr radar::Detection low_storm = {.id = 1, .start = 60'00, .width = 10'00, .top = 1'00, .growth = 25};
+
+static void a_scan_still_counts_if_giving_up_was_refused() {
+  radar::Chooser chooser(site_settings(), 300 * second);
+  chooser.report_cell(0, low_storm);
+  chooser.finish_sweep(6 * second, chooser.next_order(0, {0, 0}).sector);
+  radar::Sweep sweep = chooser.next_order(6 * second, {72'00, 50}).sector;
+  EXPECT(is_refused(scanchooser_Refusal_time_went_back, [&] { chooser.give_up_sweep(5 * second, sweep); }));
+  EXPECT(is_refused(scanchooser_Refusal_not_ordered, [&] { chooser.give_up_sweep(7 * second, radar::Sweep{}); }));
+  EXPECT(is_refused(scanchooser_Refusal_bad_time, [&] { chooser.give_up_sweep(INT64_MAX, sweep); }));
+  chooser.finish_sweep(9 * second, sweep);
+  EXPECT(chooser.last_scan(1) == 9 * second);
+}
+
+static void a_dish_that_cannot_reach_the_top_tilt_keeps_working() {
+  radar::Chooser chooser(site_settings(), 0);
+  chooser.report_cell(0, low_storm);
+  int given_up = 0;
+  for (radar::Moment now = 0; now < 3500 * second;) {
+    auto order = chooser.next_order(now, east);
+    if (order.kind == scanchooser_Order_wait) {
+      now = order.wait;
+    } else if (order.kind == scanchooser_Order_sector) {
+      chooser.finish_sweep(now += 3 * second, order.sector);
+    } else if (order.survey.elevation < 16'00) {
+      chooser.finish_sweep(now += 15 * second, order.survey);
+    } else {
+      chooser.give_up_sweep(now += 15 * second, order.survey);
+      given_up++;
+    }
+  }
+  EXPECT(given_up == 10 && chooser.survey_due() == 3600 * second);
+  EXPECT(chooser.last_scan(1) > 3490 * second);
+}
+
 // Overwrites one byte of the value, half of the time.
 static auto damaged(auto value) {
   static std::mt19937 random;
@@ -167,25 +204,36 @@ static auto damaged(auto value) {
 
 // Whatever a call is given, it either works, or is refused and leaves the survey to carry on.
 static void no_argument_ends_the_process() {
-  for (int trial = 0; trial < 6000; trial++) {
+  for (int trial = 0; trial < 7000; trial++) {
     radar::Chooser chooser(site_settings(), 0);
     radar::Detection one = storm(1, 90'00), other = storm(2, 110'00);
     chooser.report_cell(0, one);
     chooser.report_cell(0, other);
     radar::Sweep sweep = chooser.next_order(0, east).survey;
     try {
-      switch (trial % 6) {
+      switch (trial % 7) {
         case 0: chooser.next_order(damaged(second), damaged(east)); break;
         case 1: chooser.finish_sweep(damaged(second), damaged(sweep)); break;
         case 2: chooser.report_cell(damaged(second), damaged(one)); break;
         case 3: chooser.split_cell(damaged(one.id), damaged(one), damaged(storm(3, 0))); break;
         case 4: chooser.merge_cells(damaged(one.id), damaged(other.id), damaged(one)); break;
         case 5: chooser.remove_cell(damaged(one.id)); break;
+        case 6: chooser.give_up_sweep(damaged(second), damaged(sweep)); break;
       }
     } catch (const radar::Refused &) {
       EXPECT(chooser.last_scan(1) == 0 && chooser.last_scan(2) == 0);
       chooser.finish_sweep(0, sweep);
     }
+  }
+}
+
+static void giving_up_is_refused_just_as_finishing_is() {
+  for (int trial = 0; trial < 2000; trial++) {
+    radar::Chooser one(site_settings(), 0), other(site_settings(), 0);
+    one.next_order(second, east);
+    radar::Sweep sweep = damaged(other.next_order(second, east).survey);
+    radar::Moment now = damaged(second);
+    EXPECT(refusal_of([&] { one.give_up_sweep(now, sweep); }) == refusal_of([&] { other.finish_sweep(now, sweep); }));
   }
 }
 
@@ -209,5 +257,8 @@ int main() {
   a_refused_call_leaves_the_chooser_working();
   no_argument_ends_the_process();
   a_blank_sweep_is_refused();
+  a_scan_still_counts_if_giving_up_was_refused();
+  a_dish_that_cannot_reach_the_top_tilt_keeps_working();
+  giving_up_is_refused_just_as_finishing_is();
   bad_settings_throw();
 }
