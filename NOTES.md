@@ -29,13 +29,14 @@ None.
 - Giving up a sweep is refused in the same cases as finishing it, and for the same reasons.
 - A sweep that's neither finished nor given up is ordered again. The library never gives one up.
 - No cell is promised a sector scan, and one that's too big to fit isn't scanned in part.
-- If nothing fits before the survey, the radar waits. A survey never starts early.
+- If nothing fits before the survey, the radar waits. A survey never starts early, though if its first
+  sweep is given up on the way there, the second is ordered at once.
 - A survey that starts late doesn't shift the schedule. The next is due at the first scheduled time
   that hasn't passed when it ends, even if that's at once. Those that were missed aren't made up.
 - A new cell's last scan time is when it was first reported.
 - A survey counts as a scan.
 - A scan counts for the cells that it took in when it began, at the time its last sweep is finished.
-  The parts of a cell that splits meanwhile count too. A merged cell counts only if both halves did.
+  The parts of a cell that splits meanwhile count too. A merged cell needs both halves to have been in it.
 - Each of those cells, as last reported, must still share an azimuth with the sector when the scan
   ends. An edge, a margin or a forbidden part of the sector is enough, and its height doesn't matter.
 - A cell that's partly forbidden counts as scanned once the rest is swept. One that's out of view when

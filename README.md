@@ -44,7 +44,25 @@ Call `next_order` whenever the antenna is free. It answers with one sweep of a `
 through its width in its direction, and pass it back unchanged to `finish_sweep`. Keep the cells up
 to date with `report_cell`, `split_cell`, `merge_cells` and `remove_cell`.
 
-- Make each forbidden zone wide enough for the beam, since it's compared with where the dish points.
+If a sweep can't be run, pass it back to `give_up_sweep` instead:
+```cpp
+chooser.give_up_sweep(6 * radar::second, order.sector);  // Or order.survey
+```
+Its scan goes on from the next sweep, but counts for no cell. So **a cell whose scan is given up stays
+as urgent, and may be chosen again** until it's reported lower or removed. The library never gives a
+sweep up by itself. One that you don't pass back is ordered again.
+
+## Before you set up a radar
+- Widen each forbidden zone by the beam's half-width and the pointing error, since it's compared with
+  where the dish points. That's more azimuth the higher the dish points. Straight up, every azimuth is
+  one direction, so only a zone that's a full circle keeps the beam off the zenith.
+- The antenna has to turn without end. Estimates go the short way round, which a cable wrap may not allow.
+- List only tilts that the dish can reach, since a sweep that's given up is planned again in later scans.
+- A survey counts as a scan, so a fresh `last_scan` doesn't mean that the cell had a sector scan.
+- No cell is promised a sector scan. A deep, slowly growing one among many may only ever be surveyed.
+- A cell that's too big to scan between two surveys isn't scanned in part, even if the radar has to wait.
+- Jumps of the clock aren't limited. After one reading far in the future, true times are refused as
+  going back, and you need a new chooser.
 - Make `antenna.settling` cover your own delay for each sweep, including the time that `next_order`
   takes. A sector scan that falls so far behind its estimate that it no longer fits is dropped.
 - A bad angle, id, time, sweep or order of events throws `radar::Refused`, and the constructor throws
@@ -63,8 +81,7 @@ where growth is in percent per minute, and counts as 0 for a decaying cell. So t
 growing cells. A steady one gains on them as it waits, but the next survey may come before its turn.
 
 Choosing took 2 ms among 100 cells and 70 ms among 1,000, or 15 ms and 0.35 s with 30 zones. The worst
-that was found, with no limit on a sector's width either, was 1.3 s. NOTES.md has the smaller rules,
-and the open questions.
+that was found, with no limit on a sector's width either, was 1.3 s. NOTES.md has the smaller rules.
 
 ## What's proved
 For all settings, and any sequence of calls, as long as the times stay within the clock's range:
@@ -76,20 +93,21 @@ For all settings, and any sequence of calls, as long as the times stay within th
   dish to settle. A sweep's is enough to run it from rest to rest. In each case 2 µs less wouldn't be.
   No sweep is faster than its motor.
 - **Surveys.** One is ordered from the moment that the antenna has to leave for it, and nothing else is
-  until all its sweeps are finished. They cover every allowed azimuth at each survey tilt, use no other
-  tilt, and are estimated to fit in the period. The next is due at the first time on the original
-  schedule that hasn't passed, however many were missed, and `survey_due` returns that time.
-- **Progress.** Between surveys, a sector scan goes on from its first unfinished sweep for as long as
+  until you've finished or given up each of its sweeps. They cover every allowed azimuth at each survey
+  tilt, use no other tilt, and are estimated to fit in the period. The next is due at the first time on
+  the original schedule that hasn't passed, however many were missed, and `survey_due` returns that time.
+- **Progress.** Between surveys, a sector scan goes on from its first unreported sweep for as long as
   the rest of it fits. The radar waits only if there's no time for the scan that it would plan for any
   one cell that's in view. A cell is in view if some of it may be swept, at the lowest tilt or at
   one that's no higher than its top.
 - **Cells.** A cell is kept with the angles and growth that were last reported. When it splits, both
   parts get its last scan time. A merged cell gets the earlier of the two. No other cell is touched.
-- **Which cells a scan counts for.** A survey counts for every cell that was in view when it began. A
-  sector scan counts for those that were in view and inside its sector, and it begins with at least one.
-  The parts of a split count too, a merged cell only if both halves were in the scan, and a new cell
-  doesn't. When a sector scan ends, it counts for just those of them that, as last reported, still share
-  an azimuth with its sector, margins and forbidden parts included.
+- **Which cells a scan counts for.** A survey takes in every cell that's in view when it begins. A
+  sector scan takes in those that are in view and inside its sector, and there's at least one. The parts
+  of a split stay in it, a merged cell only if both halves were, and a new cell doesn't join. When a
+  survey ends, it counts for all its cells. A sector scan counts for just those that, as last reported,
+  still share an azimuth with its sector, margins and forbidden parts included. But a scan of either
+  kind with a sweep given up changes no cell's last scan time.
 - **Scan times.** A cell counts as scanned only at a scan's last sweep. By then, sweeps that were
   reported as finished have passed over all its allowed azimuths, at each tilt up to the first that
   tops it. That's the cell, or the cells that it came from, **as last reported before the scan began**.
@@ -109,7 +127,8 @@ sweeps.
 - That a scan zigzags upward, and that among zones that rise from the ground, a survey only stops at
   one or after a whole circle. A plan isn't always the quickest possible.
 - That a whole run begins each survey on time. afternoon.tests moves generated antennas by physics of
-  its own, while cells move, split, merge and die, sweeps are lost and the control program stalls.
+  its own, while cells move, split, merge and die, sweeps are lost or given up, and the control
+  program stalls.
 - Which reason a refusal gives.
 - The C++ code.
 

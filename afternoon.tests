@@ -31,6 +31,8 @@ type Event =
   | dies(Sixth)
   // The sweep takes its time, but isn't reported.
   | sweep_lost
+  // The antenna gets to the sweep's start, and the control program gives it up.
+  | sweep_given_up
   // The control program hangs, for a moment or for several surveys.
   | stalls(Sixth)
 
@@ -102,11 +104,13 @@ type Radar {
   pointing: Pointing = Pointing { azimuth: 0, elevation: 0 },
   // How many orders have been given.
   turn: Int = 0,
-  // The finished sweeps that may be part of this scan, and the turn of each.
+  // The finished sweeps that may be part of this scan, and the turn of each. In a survey, it has
+  // those that were given up too.
   log: List<(Int, Sweep)> = [],
   survey_due: Moment = at(1m),
   survey_starts: List<Moment> = [],
   is_surveying: Bool = false,
+  survey_has_gap: Bool = false,
   // Whether the next survey may be late, after a stall or a survey that lost sweeps dragged out.
   is_behind: Bool = false,
   sector_visits: Set<u64> = Set(),
@@ -140,16 +144,16 @@ fn Radar.obey(edit self, event: Event = :calm) {
       if @log.last() is some((_, last)) and last.elevation > sweep.elevation { @forget_scan() }
       @glimpse_cells()
       @travel_to(sweep.start())
-      @run(sweep)
+      if event is not :sweep_given_up { @run(sweep) }
       expect @now < @survey_due and not @is_surveying
       @undergo(event)
-      if event is not :sweep_lost { @finish(sweep) }
+      @report_sweep(sweep, event)
     }
     :survey(sweep) => {
       if @is_surveying { @travel_to(sweep.start()) } else { @begin_survey(sweep.start()) }
-      @run(sweep)
+      if event is not :sweep_given_up { @run(sweep) }
       @undergo(event)
-      if event is not :sweep_lost { @finish(sweep) }
+      @report_sweep(sweep, event)
     }
   }
 
@@ -162,7 +166,7 @@ fn Radar.obey(edit self, event: Event = :calm) {
 }
 
 fn Radar.begin_survey(edit self, start: Pointing) {
-  @is_surveying = true
+  (@is_surveying, @survey_has_gap) = (true, false)
   @forget_scan()
   @glimpse_cells()
   @survey_starts.push(@now + @settings.antenna.travel_time(@pointing, start))
@@ -186,7 +190,7 @@ fn Radar.forget_scan(edit self) {
 
 fn Radar.undergo(edit self, event: Event) {
   match event {
-    :calm | :sweep_lost => {}
+    :calm | :sweep_lost | :sweep_given_up => {}
     :stalls(length) => (@now, @is_behind) = (@now + stalls[length], true)
     :appears(storm) => @report(Record { detection: storm.detection(@free_id()), last_scan: @now })
     :drifts(which) => {
@@ -278,38 +282,70 @@ fn Radar.run(edit self, sweep: Sweep) {
   @pointing.azimuth = (@pointing.azimuth + turn).floor_mod(full_turn)
 }
 
-// Reports a sweep. A cell may count as scanned only if this scan swept it, and after a survey it
-// has to.
+fn Radar.report_sweep(edit self, sweep: Sweep, event: Event) {
+  match event {
+    :sweep_lost => {}
+    :sweep_given_up => @give_up(sweep)
+    else => @finish(sweep)
+  }
+}
+
+fn Radar.give_up(edit self, sweep: Sweep) {
+  @chooser.give_up_sweep(@now, sweep)
+  if not @is_surveying { return @forget_scan() }
+
+  @log.push((@turn, sweep))
+  @survey_has_gap = true
+  if @has_swept(whole_sky, 0) { @end_survey() }
+}
+
+const whole_sky = Detection { id: 0, start: 0, width: full_turn, top: 9000, growth: 0 }
+
+// Finishes a sweep. A cell may count as scanned only if this scan swept it and still reaches it,
+// and after a survey with no gap it has to.
 fn Radar.finish(edit self, sweep: Sweep) {
   @chooser.finish_sweep(@now, sweep)
   @log.push((@turn, sweep))
 
-  sky = Detection { id: 0, start: 0, width: full_turn, top: 9000, growth: 0 }
-  ends_survey = @is_surveying and @has_swept(sky, 0)
-  var ends_scan = ends_survey
+  ends_survey = @is_surveying and @has_swept(whole_sky, 0)
+  var ends_scan = false
   for i in 0..@cells.size {
     id = @cells[i].detection.id
     is_counted = @chooser.last_scan(id) != @cells[i].last_scan
     is_swept = @cells[i].glimpses.any(
       glimpse => glimpse.shapes.all(shape => @has_swept(shape, glimpse.turn))
     )
-    if @is_surveying { expect is_counted == (ends_survey and is_swept) }
+    if @is_surveying {
+      expect is_counted == (ends_survey and is_swept and not @survey_has_gap)
+    }
+
     if not is_counted { continue }
 
-    expect is_swept
+    expect is_swept and not @has_missed(@cells[i].detection)
     @cells[i].last_scan = @now
     ends_scan = true
     if not @is_surveying { @sector_visits.add(id) }
   }
 
-  if ends_survey {
-    @is_surveying = false
-    @survey_due += @settings.survey_period
-    while @survey_due < @now { @survey_due += @settings.survey_period }
-    @is_behind = @now + @time_to_reach(@log[0].1.start()) > @survey_due
+  if ends_survey { @end_survey() } else if ends_scan { @forget_scan() }
+}
+
+fn Radar.end_survey(edit self) {
+  @is_surveying = false
+  @survey_due += @settings.survey_period
+  while @survey_due < @now { @survey_due += @settings.survey_period }
+  @is_behind = @now + @time_to_reach(@log[0].1.start()) > @survey_due
+  @forget_scan()
+}
+
+// Returns whether the cell lies wholly in open sky that no logged sweep has reached.
+fn Radar.has_missed(self, cell: Detection) -> Bool {
+  for azimuth in cell.start..=cell.start + cell.width by 500 {
+    if is_blocked(@settings.forbidden, azimuth, 50) { return false }
+    if @log.any(((_, done)) => is_within(done.azimuths, azimuth)) { return false }
   }
 
-  if ends_scan { @forget_scan() }
+  true
 }
 
 // Returns whether some of the cell may be swept, and all of that has been since a turn.
@@ -324,16 +360,17 @@ fn Radar.has_swept(self, cell: Detection, since: Int) -> Bool {
   })
 }
 
-test "every survey starts on the dot, even if sweeps are lost" (
+test "every survey starts on the dot, even if sweeps are lost or given up" (
   storms: [Storm; 6],
   obstacles: [Obstacle; 2],
   losses: [Bool; 4],
   pedestal: Pedestal,
 ) {
   var radar = Radar.new(storms, obstacles, each(site.antenna, pedestal.antenna()))
+  mishap = each(Event.sweep_lost, Event.sweep_given_up)
   for turn in 0..Int.max_value() {
     if radar.survey_starts.size == 3 { break }
-    radar.obey(if turn % 3 == 0 and losses[turn % 4] { :sweep_lost } else { :calm })
+    radar.obey(if turn % 3 == 0 and losses[turn % 4] { mishap } else { :calm })
   }
 
   expect radar.survey_starts == [at(1m), at(6m), at(11m)]

@@ -296,7 +296,7 @@ export fn Chooser.finish_sweep(edit self, now: Moment, sweep: Sweep) fails Refus
       old @survey_due
     }
 
-  // No survey is given up while it could still begin on time.
+  // No survey is skipped while it could still begin on time.
   claim if @survey_due - @settings.survey_period > old @survey_due {
     @survey_due - @settings.survey_period < now
   }
