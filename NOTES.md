@@ -14,6 +14,10 @@ None.
    changes no cell's last scan time.
 6. A report that's refused changes nothing.
 7. A scan never counts for a cell that lies wholly outside its sector when it ends.
+8. No ordinary scan begins while a visit could, or if it's estimated to run past the next due time of
+   a followed cell in view.
+9. A visit never makes a survey late or transmits in a forbidden direction.
+10. No split or merger loses a followed storm or puts off its due time.
 
 ## Other rules
 - An azimuth of exactly 360° in a report means north.
@@ -29,8 +33,10 @@ None.
 - Giving up a sweep is refused in the same cases as finishing it, and for the same reasons.
 - A sweep that's neither finished nor given up is ordered again. The library never gives one up.
 - No cell is promised a sector scan, and one that's too big to fit isn't scanned in part.
-- If nothing fits before the survey, the radar waits. A survey never starts early, though if its first
-  sweep is given up on the way there, the second is ordered at once.
+- If no scan can begin, the radar waits until the next due time of a followed cell in view, or until
+  it has to leave for the survey if that's sooner.
+- A survey never starts early, though if its first sweep is given up on the way there, the second is
+  ordered at once.
 - A survey that starts late doesn't shift the schedule. The next is due at the first scheduled time
   that hasn't passed when it ends, even if that's at once. Those that were missed aren't made up.
 - A new cell's last scan time is when it was first reported.
@@ -48,3 +54,23 @@ None.
 - A scan that's estimated at under 0.1 s is scored as if it took that long.
 - Of two sectors with the same score, the one whose first cell is nearer clockwise from north wins.
 - The settings, forbidden zones included, are fixed for the life of a chooser.
+- A cell is followed at an interval from 1 s to 1 hour, both included, and is due at once. Following it
+  again sets the new interval, and makes it due at the earlier of its due time and now plus that interval.
+- Following a cell gives the time, so earlier times are refused from then on.
+- Following or stopping an unknown cell is refused. Stopping one that isn't followed does nothing.
+- A new sector scan is a visit if some due cell is in view and its scan alone fits before the survey.
+  It's to the one with the earliest due time, then the lowest id.
+- A visit's sectors are formed from the due cells in view alone. Of those that fit and hold its cell,
+  it takes the one that holds the most of them, then the quickest, with ties as for equal scores.
+- A sector holds the cells between its margins and within its tilts. A due cell that reaches into a
+  visit's margin stays due, though it counts as scanned if it's all swept.
+- When a visit is first ordered, each due cell in view that it holds next falls due its own interval
+  later, even if the visit is then given up or dropped. Surveys and ordinary scans move no due time.
+- A visit is run and counted like any sector scan. It interrupts no scan, and doesn't wait for cells
+  that fall due later.
+- An ordinary scan is the best of those that are estimated to end no later than the earliest due time
+  still ahead of a followed cell in view. Once begun, it goes on whatever falls due.
+- A due cell that's out of view or doesn't fit stays due, and holds nothing up.
+- Both parts of a split inherit the interval and due time. A merged cell gets the shorter interval and
+  the earlier due time of the halves that were followed. A report changes neither, and removal ends both.
+- A scan under way is for the cells that it would count for if it ended now, in rising order of id.
