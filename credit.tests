@@ -106,10 +106,42 @@ test "wherever its cells move, split or merge, a scan counts for just those that
   chooser.merge_cells(3, 4, spans[3].cell(3))
   chooser.report_cell(at(7s), spans[1].cell(1))
 
+  cells = [spans[1].cell(1), spans[2].cell(2), spans[3].cell(3)]
+  expect chooser.cells_in_scan() == cells.filter(cell => touches(cell, last)).map(cell => cell.id)
+
   chooser.finish_sweep(at(9s), last)
-  for cell in [spans[1].cell(1), spans[2].cell(2), spans[3].cell(3)] {
+  for cell in cells {
     expect chooser.last_scan(cell.id) == at(if touches(cell, last) { 9s } else { 0s })
   }
+}
+
+test "a scan is for the cells that it took in, in rising order, until it ends or is dropped" {
+  var chooser = with_cell(storm(7, 6000, 7000))
+  chooser.report_cell(at(0s), storm(2, 6200, 6800))
+  chooser.report_cell(at(0s), Detection { ..storm(5, 12_000, 13_000), growth: 0 })
+  expect chooser.cells_in_scan().is_empty()
+
+  chooser.run_sweep(0s, 6s)
+  chooser.report_cell(at(6s), storm(3, 6200, 6800))
+  expect chooser.cells_in_scan() == [2, 7]
+
+  if each(true, false) {
+    chooser.run_sweep(6s, 9s)
+  } else {
+    expect chooser.next_order(at(290s), parked) is :wait(_)
+  }
+
+  expect chooser.cells_in_scan().is_empty()
+}
+
+test "a survey is for every cell in view, and for none once a sweep is given up" {
+  var chooser = with_cell()
+  chooser.report_cell(at(0s), storm(2, 0, 1000))
+  chooser.report_cell(at(0s), storm(0, 12_000, 13_000))
+  :survey(sweep) = chooser.next_order(at(300s), parked) else panic("no survey was ordered")
+  expect chooser.cells_in_scan() == [0, 1]
+  chooser.give_up_sweep(at(315s), sweep)
+  expect chooser.cells_in_scan().is_empty()
 }
 
 // Reports a survey's seven sweeps 15 s apart, and returns them. One of them may be given up.

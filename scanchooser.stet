@@ -337,7 +337,7 @@ export fn Chooser.finish_sweep(edit self, now: Moment, sweep: Sweep) fails Refus
   if not @remaining.is_empty() { return }
 
   for _, edit track in @tracks {
-    if track.is_target and @azimuths.overlaps(track.cell.azimuths) { track.last_scan = now }
+    if track.is_counted_in(@azimuths) { track.last_scan = now }
   }
 }
 
@@ -526,6 +526,25 @@ export fn Chooser.last_scan(self, id: CellId) -> Moment? {
   claim if @tracks.has(id) { result == @tracks[id].last_scan } else { result is none }
 
   @tracks.get(id)?.last_scan
+}
+
+// Returns the ids, in rising order, of the cells that the scan under way would count for if it
+// ended now. There are none if no scan is under way.
+export fn Chooser.cells_in_scan(self) -> List<CellId> {
+  // These are the cells that `finish_sweep` claims to count.
+  claim every id: CellId {
+    result.has(id)
+      == (not @remaining.is_empty()
+        and @tracks.get(id) is some(track)
+        and track.is_target
+        and (@is_surveying or share_an_azimuth(@azimuths, track.cell.azimuths)))
+  }
+
+  claim every i in 1..result.size { result[i - 1] < result[i] }
+  claim if @has_gap { result.is_empty() }
+
+  if @remaining.is_empty() { return [] }
+  @tracks.keys().filter(id => @tracks[id].is_counted_in(@azimuths)).sorted()
 }
 
 // Returns when the next survey is due, given that the one that was due at `due` ended at `ended`.

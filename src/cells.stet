@@ -25,6 +25,12 @@ pub data Track {
   origins: ProofOnly<List<Cell>> = proof_only([]),
 }
 
+// Returns whether the latest scan, whose sector has these azimuths, counts for the cell if it ends
+// now.
+pub fn Track.is_counted_in(self, azimuths: Arc) -> Bool {
+  @is_target and azimuths.overlaps(@cell.azimuths)
+}
+
 pub type Tracks = Map<CellId, Track>
 
 pub spec fn keeps_others(before: Tracks, after: Tracks, changed: [CellId]) -> Bool {

@@ -2,9 +2,11 @@
 // Angles are in hundredths of a degree, and times in microseconds. Use it from one thread at a time.
 #pragma once
 
+#include <memory>
 #include <optional>
 #include <stdexcept>
 #include <string>
+#include <vector>
 
 // Otherwise the library's types are hidden, and g++ warns about each class that holds one.
 #define STET_HIDES_NOTHING 1
@@ -109,6 +111,12 @@ class Chooser {
   std::optional<Moment> last_scan(CellId id) const {
     auto time = scanchooser_Chooser_last_scan(&handle_, id);
     return time.is_some ? std::optional(time.value) : std::nullopt;
+  }
+
+  std::vector<CellId> cells_in_scan() const {
+    auto ids = scanchooser_Chooser_cells_in_scan(&handle_);
+    std::unique_ptr<scanchooser_U64List, void (*)(scanchooser_U64List *)> owner(&ids, scanchooser_drop_U64List);
+    return std::vector<CellId>(ids.data, ids.data + ids.size);
   }
 
   Moment survey_due() const { return scanchooser_Chooser_survey_due(&handle_); }

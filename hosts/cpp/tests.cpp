@@ -194,6 +194,17 @@ static void a_dish_that_cannot_reach_the_top_tilt_keeps_working() {
   EXPECT(chooser.last_scan(1) > 3490 * second);
 }
 
+using Ids = std::vector<radar::CellId>;
+
+static void a_scan_says_which_cells_it_is_for() {
+  radar::Chooser chooser(site_settings(), 300 * second);
+  chooser.report_cell(0, storm(UINT64_MAX, 90'00));
+  chooser.report_cell(0, storm(4, 92'00));
+  EXPECT(chooser.cells_in_scan().empty());
+  chooser.next_order(0, east);
+  EXPECT(chooser.cells_in_scan() == (Ids{4, UINT64_MAX}));
+}
+
 // Overwrites one byte of the value, half of the time.
 static auto damaged(auto value) {
   static std::mt19937 random;
@@ -260,5 +271,6 @@ int main() {
   a_scan_still_counts_if_giving_up_was_refused();
   a_dish_that_cannot_reach_the_top_tilt_keeps_working();
   giving_up_is_refused_just_as_finishing_is();
+  a_scan_says_which_cells_it_is_for();
   bad_settings_throw();
 }
