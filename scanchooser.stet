@@ -4,10 +4,14 @@
 must not panic
 
 import ./src/antenna { Pointing, Sweep }
-import ./src/cells { CellId, Track, Tracks, keeps_cells, keeps_others, keeps_scan_times }
+import ./src/cells {
+  CellId, Track, Tracks, keeps_cells, keeps_following, keeps_others, keeps_scan_times,
+  only_following_differs,
+}
 import ./src/choice { Opening, best_scan, ends_in_time, no_cell_fits }
+import ./src/following { Following, is_kept_up, stricter }
 import ./src/physics { can_travel }
-import ./src/reports { Detection, Position, Refusal, is_as_reported }
+import ./src/reports { Detection, Position, Refusal, checked_interval, is_as_reported }
 import ./src/scans {
   Pattern, allowed_sweep_is_safe, is_allowed, is_missed_by, is_whole_sky, never_points_into,
   plan_survey, sweeps_across,
@@ -74,6 +78,12 @@ pub type Chooser {
   claim every id, track in @tracks { track.cell.id == id }
   // No cell was scanned in the future.
   claim every _, track in @tracks { @latest_time is some(latest) and track.last_scan <= latest }
+  // No followed cell is ever due more than its interval ahead.
+  claim every _, track in @tracks {
+    if track.following is some(following) {
+      @latest_time is some(latest) and following.due <= latest + following.interval
+    }
+  }
   claim every method {
     identical(@settings, old @settings)
       and @survey == old @survey
@@ -97,8 +107,17 @@ pub type Chooser {
     keeps_cells(old @tracks, @tracks)
   }
   // Only a call that's given the time moves the clock.
-  claim every method except [next_order, finish_sweep, give_up_sweep, move_past, report_cell] {
-    @latest_time == old @latest_time
+  claim every method except [
+    next_order,
+    finish_sweep,
+    give_up_sweep,
+    move_past,
+    report_cell,
+    follow_cell,
+  ] { @latest_time == old @latest_time }
+  // No sweep, and no report of a cell's shape, changes an interval or a due time.
+  claim every method except [follow_cell, stop_following, split_cell, merge_cells, remove_cell] {
+    keeps_following(old @tracks, @tracks)
   }
 
 // A Moment stops this many microseconds either side of the clock's zero, which is 18,000 years.
@@ -415,14 +434,20 @@ export fn Chooser.report_cell(edit self, now: Moment, detection: Detection) fail
     cell
 }
 
-// Reports that a cell has split in two. Both parts inherit its last scan time, and one of them may
-// keep its id.
+// Reports that a cell has split in two. Both parts inherit its last scan time, and its interval and
+// due time if it's followed. One of them may keep its id.
 export fn Chooser.split_cell(edit self, parent: CellId, first: Detection, second: Detection)
     fails Refusal {
   // **Splits.**
   claim if succeeds {
     @last_scan(first.id) == (old self).last_scan(parent)
       and @last_scan(second.id) == (old self).last_scan(parent)
+  }
+
+  // **Following.**
+  claim if succeeds {
+    @following(first.id) == (old self).following(parent)
+      and @following(second.id) == (old self).following(parent)
   }
 
   claim succeeds
@@ -463,11 +488,22 @@ export fn Chooser.split_cell(edit self, parent: CellId, first: Detection, second
 }
 
 // Reports that two cells have become one, which may keep either id. It takes the earlier of their
-// last scan times, since part of it has waited that long.
+// last scan times, since part of it has waited that long. It's followed if either was, with the
+// shorter interval and the earlier due time.
 export fn Chooser.merge_cells(edit self, first: CellId, second: CellId, merged: Detection)
     fails Refusal {
   claim if succeeds {
     @last_scan(merged.id) == min((old @tracks)[first].last_scan, (old @tracks)[second].last_scan)
+  }
+
+  // **Following.** Neither storm is lost or put off, and nothing is made up for the merged one.
+  claim if succeeds {
+    every id in [first, second] { is_kept_up((old self).following(id), @following(merged.id)) }
+  }
+
+  claim if succeeds and @following(merged.id) is some(following) {
+    (any id in [first, second] { (old self).following(id)?.interval == following.interval })
+      and any id in [first, second] { (old self).following(id)?.due == following.due }
   }
 
   claim succeeds
@@ -502,6 +538,7 @@ export fn Chooser.merge_cells(edit self, first: CellId, second: CellId, merged: 
   track = Track {
     cell,
     last_scan: min(first_track.last_scan, second_track.last_scan),
+    following: stricter(first_track.following, second_track.following),
     is_target: first_track.is_target and second_track.is_target,
     origins: proof_only(first_track.origins + second_track.origins),
   }
@@ -519,6 +556,52 @@ export fn Chooser.remove_cell(edit self, id: CellId) fails Refusal {
 
   if not @tracks.has(id) { fail :unknown_cell }
   @tracks.swap_remove(id)
+}
+
+// Asks for a visit to the cell once in each interval, which is from 1 s to 1 hour. It's due at
+// once. If it's followed already, it keeps its due time, unless that's more than the new interval
+// ahead.
+export fn Chooser.follow_cell(edit self, now: Moment, id: CellId, interval_micros: Int)
+    fails Refusal {
+  claim succeeds
+    == (1_000_000 <= interval_micros <= 3_600_000_000
+      and not (old self).is_past(now)
+      and (old @tracks).has(id))
+  claim if fails { identical(self, old self) } else { @latest_time == now }
+  claim if succeeds {
+    @following(id) is some(Following { interval, due })
+      and interval.micros() == interval_micros
+      and due
+        == if (old self).following(id) is some(was) { min(was.due, now + interval) } else { now }
+  }
+
+  claim only_following_differs(old @tracks, @tracks)
+  claim keeps_others(old @tracks, @tracks, [id])
+
+  interval = checked_interval(interval_micros) else fail :bad_interval
+  if @is_past(now) { fail :time_went_back }
+  edit track = @tracks.get(id) else fail :unknown_cell
+  due = if track.following is some(was) { min(was.due, now + interval) } else { now }
+  track.following = Following { interval, due }
+  @latest_time = now
+}
+
+// Stops following a cell, if it's followed. A visit that's under way goes on.
+export fn Chooser.stop_following(edit self, id: CellId) fails Refusal {
+  claim fails == not (old @tracks).has(id)
+  claim if fails { identical(self, old self) } else { @following(id) is none }
+  claim only_following_differs(old @tracks, @tracks)
+  claim keeps_others(old @tracks, @tracks, [id])
+
+  edit track = @tracks.get(id) else fail :unknown_cell
+  track.following = none
+}
+
+// Returns the cell's interval and due time, or none if it's unknown or isn't followed.
+export fn Chooser.following(self, id: CellId) -> Following? {
+  claim if @tracks.has(id) { result == @tracks[id].following } else { result is none }
+
+  @tracks.get(id)?.following
 }
 
 // Returns when the cell was last scanned, or none if there's no such cell.

@@ -1,5 +1,6 @@
 // Keeps the storm cells that the control program has reported, and when each was last scanned.
 
+import ./following { Following }
 import ./sky { Arc, Elevation }
 
 // The control program's own number for a cell.
@@ -16,6 +17,7 @@ pub data Cell {
 pub data Track {
   cell: Cell,
   last_scan: Moment,
+  following: Following? = none,
   // Whether the latest scan took in the cell when it began. It's settled then, since a cell that
   // outgrew every scan of it would otherwise never count as scanned, and would hog the radar.
   // To count, it also has to touch the sector when the scan ends. Giving up a sweep clears this.
@@ -43,4 +45,15 @@ pub spec fn keeps_cells(before: Tracks, after: Tracks) -> Bool {
 
 pub spec fn keeps_scan_times(before: Tracks, after: Tracks) -> Bool {
   every id: CellId { after.get(id)?.last_scan == before.get(id)?.last_scan }
+}
+
+pub spec fn keeps_following(before: Tracks, after: Tracks) -> Bool {
+  every id: CellId { after.get(id)?.following == before.get(id)?.following }
+}
+
+pub spec fn only_following_differs(before: Tracks, after: Tracks) -> Bool {
+  keeps_cells(before, after) and keeps_scan_times(before, after) and every id: CellId {
+    after.get(id)?.is_target == before.get(id)?.is_target
+      and after.get(id)?.origins == before.get(id)?.origins
+  }
 }

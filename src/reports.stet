@@ -5,6 +5,7 @@
 
 import ./antenna { Pointing }
 import ./cells { Cell, CellId }
+import ./following { Interval }
 import ./sky { Arc, Azimuth, Elevation, Width, full_turn }
 
 pub type Refusal =
@@ -20,6 +21,8 @@ pub type Refusal =
   | id_in_use
   // The time is more than 18,000 years from the clock's zero, as nanoseconds since 1970 would be.
   | bad_time
+  // The interval to follow a cell at isn't from 1 s to 1 hour.
+  | bad_interval
 
 // Tests a reading of the clock. One that this refuses would stop any call that takes a Moment.
 export fn checked_time(micros: Int) -> Moment fails Refusal {
@@ -27,6 +30,13 @@ export fn checked_time(micros: Int) -> Moment fails Refusal {
   claim if succeeds { result.micros() == micros }
 
   Moment.checked_from_micros(micros) else fail :bad_time
+}
+
+pub fn checked_interval(micros: Int) -> Interval? {
+  claim (result is not none) == (1_000_000 <= micros <= 3_600_000_000)
+  claim if result is some(interval) { interval.micros() == micros }
+
+  Interval.of(try Duration.checked_from_micros(micros))
 }
 
 // Where the antenna points, in hundredths of a degree.

@@ -16,6 +16,8 @@ namespace radar {
 
 using CellId = uint64_t;
 using Detection = scanchooser_Detection;
+using Duration = scanchooser_Duration;
+using Following = scanchooser_Following;
 using Moment = scanchooser_Moment;
 using Order = scanchooser_Order;
 using Pointing = scanchooser_Pointing;
@@ -23,7 +25,7 @@ using Position = scanchooser_Position;
 using Settings = scanchooser_Settings;
 using Sweep = scanchooser_Sweep;
 
-constexpr scanchooser_Duration second = 1'000'000;
+constexpr Duration second = 1'000'000;
 
 // The call changed nothing, and the chooser can still be used.
 struct Refused : std::runtime_error {
@@ -39,6 +41,7 @@ struct Refused : std::runtime_error {
       case scanchooser_Refusal_unknown_cell: return "no cell has that id";
       case scanchooser_Refusal_id_in_use: return "two cells would have the same id";
       case scanchooser_Refusal_bad_time: return "the time is out of range, so it may not be in microseconds";
+      case scanchooser_Refusal_bad_interval: return "the interval isn't from 1 s to 1 hour";
     }
     return "the call was refused";
   }
@@ -107,6 +110,17 @@ class Chooser {
   }
 
   void remove_cell(CellId id) { check(scanchooser_Chooser_remove_cell(&handle_, id)); }
+
+  void follow_cell(Moment now, CellId id, Duration interval) {
+    check(scanchooser_Chooser_follow_cell(&handle_, checked(now), id, interval));
+  }
+
+  void stop_following(CellId id) { check(scanchooser_Chooser_stop_following(&handle_, id)); }
+
+  std::optional<Following> following(CellId id) const {
+    auto found = scanchooser_Chooser_following(&handle_, id);
+    return found.is_some ? std::optional(found.value) : std::nullopt;
+  }
 
   std::optional<Moment> last_scan(CellId id) const {
     auto time = scanchooser_Chooser_last_scan(&handle_, id);

@@ -205,6 +205,30 @@ static void a_scan_says_which_cells_it_is_for() {
   EXPECT(chooser.cells_in_scan() == (Ids{4, UINT64_MAX}));
 }
 
+static bool is_followed(const radar::Chooser &chooser, radar::CellId id, radar::Duration interval, radar::Moment due) {
+  auto following = chooser.following(id);
+  return following && following->interval == interval && following->due == due;
+}
+
+static void a_cell_is_followed_until_it_is_stopped() {
+  radar::Chooser chooser(site_settings(), 300 * second);
+  chooser.report_cell(0, low_storm);
+  EXPECT(!chooser.following(1) && !chooser.following(9));
+  chooser.follow_cell(5 * second, 1, 60 * second);
+
+  for (radar::Duration interval : {INT64_MIN, second - 1, 3600 * second + 1, INT64_MAX}) {
+    EXPECT(is_refused(scanchooser_Refusal_bad_interval, [&] { chooser.follow_cell(9 * second, 1, interval); }));
+  }
+  EXPECT(is_refused(scanchooser_Refusal_bad_time, [&] { chooser.follow_cell(INT64_MAX, 1, second); }));
+  EXPECT(is_refused(scanchooser_Refusal_time_went_back, [&] { chooser.follow_cell(0, 1, second); }));
+  EXPECT(is_refused(scanchooser_Refusal_unknown_cell, [&] { chooser.follow_cell(9 * second, 9, second); }));
+  EXPECT(is_refused(scanchooser_Refusal_unknown_cell, [&] { chooser.stop_following(9); }));
+  EXPECT(is_followed(chooser, 1, 60 * second, 5 * second));
+
+  chooser.stop_following(1);
+  EXPECT(!chooser.following(1));
+}
+
 // Overwrites one byte of the value, half of the time.
 static auto damaged(auto value) {
   static std::mt19937 random;
@@ -215,14 +239,14 @@ static auto damaged(auto value) {
 
 // Whatever a call is given, it either works, or is refused and leaves the survey to carry on.
 static void no_argument_ends_the_process() {
-  for (int trial = 0; trial < 7000; trial++) {
+  for (int trial = 0; trial < 9000; trial++) {
     radar::Chooser chooser(site_settings(), 0);
     radar::Detection one = storm(1, 90'00), other = storm(2, 110'00);
     chooser.report_cell(0, one);
     chooser.report_cell(0, other);
     radar::Sweep sweep = chooser.next_order(0, east).survey;
     try {
-      switch (trial % 7) {
+      switch (trial % 9) {
         case 0: chooser.next_order(damaged(second), damaged(east)); break;
         case 1: chooser.finish_sweep(damaged(second), damaged(sweep)); break;
         case 2: chooser.report_cell(damaged(second), damaged(one)); break;
@@ -230,9 +254,11 @@ static void no_argument_ends_the_process() {
         case 4: chooser.merge_cells(damaged(one.id), damaged(other.id), damaged(one)); break;
         case 5: chooser.remove_cell(damaged(one.id)); break;
         case 6: chooser.give_up_sweep(damaged(second), damaged(sweep)); break;
+        case 7: chooser.follow_cell(damaged(second), damaged(one.id), damaged(second)); break;
+        case 8: chooser.stop_following(damaged(one.id)); break;
       }
     } catch (const radar::Refused &) {
-      EXPECT(chooser.last_scan(1) == 0 && chooser.last_scan(2) == 0);
+      EXPECT(chooser.last_scan(1) == 0 && chooser.last_scan(2) == 0 && !chooser.following(1));
       chooser.finish_sweep(0, sweep);
     }
   }
@@ -272,5 +298,6 @@ int main() {
   a_dish_that_cannot_reach_the_top_tilt_keeps_working();
   giving_up_is_refused_just_as_finishing_is();
   a_scan_says_which_cells_it_is_for();
+  a_cell_is_followed_until_it_is_stopped();
   bad_settings_throw();
 }
