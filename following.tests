@@ -3,7 +3,9 @@
 import ./scanchooser { Chooser }
 import ./site { at, demo_site }
 import ./src/following { Following }
-import ./src/reports { Detection }
+import ./src/reports { Detection, Position }
+
+const parked = Position { azimuth: 0, elevation: 0 }
 
 // A low, steady cell between two whole degrees.
 fn storm(id: u64, start: Int, end: Int) -> Detection {
@@ -74,4 +76,171 @@ test "a merged cell gets the shorter interval and the earlier due time of its fo
   id = each(u64(1), 2, 3)
   chooser.merge_cells(first, second, storm(id, 60, 130))
   expect chooser.following(id) == merged
+}
+
+// Asks for a sector's sweep, and returns the azimuths that it goes from and to, and its elevation.
+fn Chooser.order(edit self, now: Duration) -> (Int, Int, Int) {
+  :sector(sweep) = @next_order(at(now), parked) else panic("no sector was ordered")
+  (Int(sweep.start().azimuth), Int(sweep.end().azimuth), Int(sweep.elevation))
+}
+
+// The first sweeps of the scans of cells 1 and 2.
+const over_cell_1 = (5800, 7200, 50)
+const over_cell_2 = (11_800, 13_200, 50)
+
+// Asks for a sweep at `from`, and then at each time finishes one and asks for the next.
+fn Chooser.run(edit self, from: Duration, finishes: [Duration]) {
+  var now = at(from)
+  for time in finishes {
+    :sector(sweep) | :survey(sweep) = @next_order(now, parked) else panic("nothing was ordered")
+    now = at(time)
+    @finish_sweep(now, sweep)
+  }
+}
+
+fn after_first_visit() -> Chooser {
+  var chooser = with_two_cells()
+  chooser.follow(0s, 2, 60s)
+  chooser.run(0s, [8s, 11s])
+  chooser
+}
+
+test "with nothing followed, the growing cell is scanned first" {
+  var chooser = with_two_cells()
+  expect chooser.order(0s) == over_cell_1 and chooser.cells_in_scan() == [1]
+}
+
+test "a followed cell is visited first, and its due time moves on as the visit is first ordered" {
+  var chooser = with_two_cells()
+  chooser.follow(0s, 2, 60s)
+  expect chooser.order(0s) == over_cell_2 and chooser.cells_in_scan() == [2]
+  expect chooser.following(2) == followed(60s, due: 60s)
+
+  chooser.run(0s, [8s, 11s])
+  expect chooser.last_scan(2) == at(11s) and chooser.following(2) == followed(60s, due: 60s)
+  expect chooser.cells_in_scan().is_empty()
+}
+
+test "a visit's sweep that's ordered again moves no due time, even one that has come" {
+  var chooser = with_two_cells()
+  chooser.follow(0s, 2, 1s)
+  expect chooser.order(0s) == over_cell_2 and chooser.order(5s) == over_cell_2
+  expect chooser.following(2) == followed(1s, due: 1s)
+}
+
+test "a due cell that doesn't fit holds nothing up, and stays due through the survey" {
+  var chooser = with_two_cells()
+  chooser.report_cell(at(0s), Detection { ..storm(2, 120, 130), top: 1800 })
+  chooser.follow(0s, 2, 60s)
+  expect chooser.order(280s) == over_cell_1
+  chooser.run(280s, [286s, 289s])
+
+  expect chooser.next_order(at(300s), parked) is :survey(_)
+  expect chooser.cells_in_scan() == [1, 2]
+  chooser.run(300s, [315s, 330s, 345s, 360s, 375s, 390s, 405s])
+  expect chooser.last_scan(2) == at(405s) and chooser.following(2) == followed(60s, due: 0s)
+  expect chooser.order(405s) == over_cell_2
+  expect chooser.following(2) == followed(60s, due: 465s)
+}
+
+test "the parts of a split share a visit if they're neighbors" {
+  var chooser = after_first_visit()
+  chooser.split_cell(2, storm(2, 120, 124), storm(3, 126, 130))
+  part = each(u64(2), 3)
+  expect chooser.following(part) == followed(60s, due: 60s)
+  expect chooser.order(60s) == over_cell_2 and chooser.cells_in_scan() == [2, 3]
+  expect chooser.following(part) == followed(60s, due: 120s)
+}
+
+test "parts that are far apart are visited in turn, from the lowest id" {
+  var chooser = after_first_visit()
+  chooser.split_cell(2, storm(2, 120, 124), storm(3, 250, 254))
+  expect chooser.order(60s) == (11_800, 12_600, 50)
+  expect chooser.following(2) == followed(60s, due: 120s)
+  expect chooser.following(3) == followed(60s, due: 60s)
+
+  chooser.run(60s, [68s, 71s])
+  expect chooser.order(71s) == (25_600, 24_800, 50)
+  expect chooser.following(3) == followed(60s, due: 131s)
+}
+
+test "a due cell in a visit's margin counts as scanned, but stays due" {
+  var settings = demo_site
+  settings.sectors.neighbor_gap = 0
+  var chooser = Chooser.new(settings, at(300s))
+  for cell in [storm(2, 120, 130), storm(3, 131, 132)] {
+    chooser.report_cell(at(0s), cell)
+    chooser.follow(0s, cell.id, 60s)
+  }
+
+  expect chooser.order(0s) == over_cell_2 and chooser.cells_in_scan() == [2, 3]
+  expect chooser.following(3) == followed(60s, due: 0s)
+}
+
+test "a merger keeps a visited cell's interval, and a removal ends its following" {
+  var chooser = after_first_visit()
+  follows_both = each(true, false)
+  if follows_both { chooser.follow(11s, 1, 90s) }
+  chooser.merge_cells(1, 2, storm(3, 60, 130))
+  expect chooser.following(3) == followed(60s, due: if follows_both { 11s } else { 60s })
+
+  chooser.remove_cell(3)
+  chooser.report_cell(at(11s), storm(3, 60, 130))
+  expect chooser.following(3) is none
+}
+
+test "a visit that's given up counts for no cell, and isn't made up" {
+  var chooser = with_two_cells()
+  chooser.follow(0s, 2, 60s)
+  :sector(sweep) = chooser.next_order(at(0s), parked) else panic("no sector was ordered")
+  chooser.give_up_sweep(at(8s), sweep)
+  expect chooser.cells_in_scan().is_empty()
+
+  chooser.run(8s, [11s])
+  expect chooser.last_scan(2) == at(0s) and chooser.following(2) == followed(60s, due: 60s)
+  expect chooser.order(11s) == over_cell_1
+}
+
+test "a visit that falls behind is dropped for the survey, and isn't made up" {
+  var chooser = with_two_cells()
+  chooser.follow(0s, 2, 1h)
+  chooser.run(270s, [290s])
+  expect chooser.next_order(at(290s), parked) is :wait(_)
+  expect chooser.last_scan(2) == at(0s) and chooser.following(2) == followed(1h, due: 1h + 270s)
+}
+
+test "a due cell that's out of view holds nothing up, and a visit interrupts no scan" {
+  var chooser = with_two_cells()
+  chooser.report_cell(at(0s), storm(3, 0, 10))
+  chooser.follow(0s, 3, 60s)
+  :sector(sweep) = chooser.next_order(at(0s), parked) else panic("no sector was ordered")
+  expect chooser.order(0s) == over_cell_1
+
+  chooser.follow(3s, 2, 60s)
+  chooser.finish_sweep(at(6s), sweep)
+  expect chooser.order(6s) == (7200, 5800, 150)
+  chooser.run(6s, [9s])
+  expect chooser.order(9s) == over_cell_2
+  expect chooser.following(2) == followed(60s, due: 69s)
+  expect chooser.following(3) == followed(60s, due: 0s)
+}
+
+test "refusals change nothing, and a shorter interval brings the due time forward" {
+  var chooser = after_first_visit()
+  expect chooser.follow(12s, 9, 60s) fails :unknown_cell
+  expect chooser.stop_following(9) fails :unknown_cell
+  expect chooser.follow(10s, 2, 60s) fails :time_went_back
+  for micros in [999_999, 3_600_000_001, Int.max_value()] {
+    expect chooser.follow_cell(at(12s), 2, micros) fails :bad_interval
+  }
+
+  expect chooser.following(2) == followed(60s, due: 60s)
+  expect chooser.order(11s) == over_cell_1
+
+  chooser.follow(12s, 2, 3600s)
+  expect chooser.following(2) == followed(3600s, due: 60s)
+  chooser.follow(13s, 2, 1s)
+  expect chooser.following(2) == followed(1s, due: 14s)
+  for _ in 0..2 { chooser.stop_following(2) }
+  expect chooser.following(2) is none
 }

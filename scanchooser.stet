@@ -19,6 +19,7 @@ import ./src/scans {
 import ./src/sectors { are_marked_for, is_in_view, is_scanned_by, whole_sky }
 import ./src/settings { BadSettings, Settings, is_sound }
 import ./src/sky { Arc, share_an_azimuth }
+import ./src/visits { are_rescheduled, best_visit, can_be_visited }
 
 pub type Order =
   // Travel to this sweep of a sector scan with the transmitter off, run it, and report it.
@@ -116,9 +117,14 @@ pub type Chooser {
     follow_cell,
   ] { @latest_time == old @latest_time }
   // No sweep, and no report of a cell's shape, changes an interval or a due time.
-  claim every method except [follow_cell, stop_following, split_cell, merge_cells, remove_cell] {
-    keeps_following(old @tracks, @tracks)
-  }
+  claim every method except [
+    next_order,
+    follow_cell,
+    stop_following,
+    split_cell,
+    merge_cells,
+    remove_cell,
+  ] { keeps_following(old @tracks, @tracks) }
 
 // A Moment stops this many microseconds either side of the clock's zero, which is 18,000 years.
 const end_of_time = 1 << 59
@@ -248,7 +254,9 @@ export fn Chooser.next_order(edit self, now: Moment, antenna: Position) -> Order
   claim if succeeds and result is :sector(_) and antenna.checked() is some(from) {
     opening = Opening { now, from, survey_due: @survey_due, to: @survey[0].start() }
     if not ends_in_time(opening, old @remaining, @settings.antenna) {
-      best_scan(old @tracks, opening, @settings) is some(scan)
+      (best_visit(old @tracks, opening, @settings)?.scan
+            else best_scan(old @tracks, opening, @settings))
+          is some(scan)
         and @remaining == scan.sweeps
         and @azimuths == scan.sector.azimuths
         and are_marked_for(
@@ -257,6 +265,23 @@ export fn Chooser.next_order(edit self, now: Moment, antenna: Position) -> Order
         and any _, track in @tracks { track.is_target }
     }
   }
+
+  // **Visits.** If a due cell could be visited, the radar doesn't wait or begin an ordinary scan.
+  claim if succeeds and result is not :survey(_) and antenna.checked() is some(from) {
+    opening = Opening { now, from, survey_due: @survey_due, to: @survey[0].start() }
+    if not ends_in_time(opening, old @remaining, @settings.antenna) {
+      if best_visit(old @tracks, opening, @settings) is some(visit) {
+        result is :sector(_)
+          and @remaining == visit.scan.sweeps
+          and are_rescheduled(visit.core, old @tracks, @tracks, now, @settings)
+      } else {
+        keeps_following(old @tracks, @tracks)
+          and every _, track in old @tracks { not can_be_visited(track, opening, @settings) }
+      }
+    }
+  }
+
+  claim if succeeds and result is :survey(_) { keeps_following(old @tracks, @tracks) }
 
   // A scan that's beginning takes no credit for an earlier one's sweeps, or its view of the cells.
   claim if succeeds and result is not :wait(_) {
@@ -291,7 +316,13 @@ export fn Chooser.next_order(edit self, now: Moment, antenna: Position) -> Order
   if opening.fit(@remaining, @settings.antenna) is not none { return :sector(@remaining[0]) }
 
   @remaining.clear()
-  scan = best_scan(@tracks, opening, @settings) else return :wait(departure)
+  scan = if best_visit(@tracks, opening, @settings) is some(visit) {
+    visit.reschedule(edit @tracks, now, @settings)
+    visit.scan
+  } else {
+    best_scan(@tracks, opening, @settings) else return :wait(departure)
+  }
+
   scan.sector.mark_targets(edit @tracks, @settings.sectors.pattern.tilts, @settings.forbidden)
   (@remaining, @azimuths) = (scan.sweeps, scan.sector.azimuths)
   (@reported, @has_gap) = (proof_only([]), proof_only(false))

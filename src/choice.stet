@@ -34,7 +34,7 @@ pub fn Opening.fit(self, sweeps: [Sweep], antenna: Antenna) -> Duration? {
 }
 
 // Returns the sweeps of a sector's scan, for an antenna that's at `from`.
-fn plan_sector(sector: Sector, settings: Settings, from: Azimuth) -> List<Sweep> {
+pub fn plan_sector(sector: Sector, settings: Settings, from: Azimuth) -> List<Sweep> {
   claim is_swept(
     sector.azimuths, sector.top, result, settings.sectors.pattern.tilts, settings.forbidden,
   )
@@ -59,34 +59,32 @@ pub spec fn no_cell_fits(tracks: Tracks, opening: Opening, settings: Settings) -
   }
 }
 
-spec fn takes_too_long(cell: Cell, opening: Opening, settings: Settings) -> Bool {
+pub spec fn takes_too_long(cell: Cell, opening: Opening, settings: Settings) -> Bool {
   sector = lone_sector(cell, settings.sectors.margin)
   if plan_sector(sector, settings, opening.from.azimuth) returns sweeps {
     not ends_in_time(opening, sweeps, settings.antenna)
   }
 }
 
+// Whether the scan may be ordered: it's safe, it's in time for the survey, and it sweeps its
+// sector.
+pub spec fn can_be_ordered(scan: SectorScan, opening: Opening, settings: Settings) -> Bool {
+  pattern = settings.sectors.pattern
+  ends_in_time(opening, scan.sweeps, settings.antenna)
+    and (every sweep in scan.sweeps { is_allowed(sweep, settings.forbidden) })
+    and (every sweep in scan.sweeps { sweep.speed == pattern.speed })
+    and is_swept(
+      scan.sector.azimuths, scan.sector.top, scan.sweeps, pattern.tilts, settings.forbidden,
+    )
+}
+
 // Returns the scan that relieves the most urgency for each second that it takes, travel included.
 pub fn best_scan(tracks: Tracks, opening: Opening, settings: Settings) -> SectorScan? {
-  claim if result is some(scan) {
-    ends_in_time(opening, scan.sweeps, settings.antenna)
-      and every sweep in scan.sweeps { is_allowed(sweep, settings.forbidden) }
-  }
-
-  claim if result is some(scan) {
-    every sweep in scan.sweeps { sweep.speed == settings.sectors.pattern.speed }
-  }
-
+  claim if result is some(scan) { can_be_ordered(scan, opening, settings) }
   claim if result is some(scan) {
     any _, track in tracks {
       counts_for(scan.sector, track.cell, settings.sectors.pattern.tilts, settings.forbidden)
     }
-  }
-
-  claim if result is some(SectorScan { sector, sweeps }) {
-    is_swept(
-      sector.azimuths, sector.top, sweeps, settings.sectors.pattern.tilts, settings.forbidden,
-    )
   }
 
   claim if result is none { no_cell_fits(tracks, opening, settings) }
@@ -136,9 +134,9 @@ pub fn best_scan(tracks: Tracks, opening: Opening, settings: Settings) -> Sector
 
 // The part of a sector's time that doesn't depend on which end each tilt begins at. A wider or
 // taller sector with the same start sweeps, skips and climbs at least as much, so it's no quicker.
-type TimeBound { sector: Sector, least: Duration }
+pub type TimeBound { sector: Sector, pub readonly least: Duration }
 
-fn TimeBound.new(sector: Sector, sweeps: [Sweep], antenna: Antenna) -> TimeBound {
+pub fn TimeBound.new(sector: Sector, sweeps: [Sweep], antenna: Antenna) -> TimeBound {
   var least = 0s
   for index, sweep in sweeps {
     var from = if index == 0 { sweep.start() } else { sweeps[index - 1].end() }
@@ -149,7 +147,7 @@ fn TimeBound.new(sector: Sector, sweeps: [Sweep], antenna: Antenna) -> TimeBound
   TimeBound { sector, least }
 }
 
-fn TimeBound.applies_to(self, other: Sector) -> Bool {
+pub fn TimeBound.applies_to(self, other: Sector) -> Bool {
   other.azimuths.start == @sector.azimuths.start
     and other.azimuths.width >= @sector.azimuths.width
     and other.top >= @sector.top

@@ -22,6 +22,10 @@ pub data Sector { azimuths: Arc, top: Elevation }
 
 pub const whole_sky = Sector { azimuths: Arc { start: 0, width: full_turn }, top: 9_000 }
 
+pub fn Sector.widened(self, margin: Width) -> Sector {
+  Sector { azimuths: @azimuths.widened(margin), top: @top }
+}
+
 // The sector that has just this cell in it.
 pub spec fn lone_sector(cell: Cell, margin: Width) -> Sector {
   start = (cell.azimuths.start - margin).floor_mod(full_turn)
@@ -139,7 +143,7 @@ pub fn tilts_up_to(tilts: [Elevation], top: Elevation) -> [Elevation] {
   tilts[..highest + 1]
 }
 
-spec fn holds(sector: Sector, cell: Cell, tilts: [Elevation]) -> Bool {
+pub spec fn holds(sector: Sector, cell: Cell, tilts: [Elevation]) -> Bool {
   sector.azimuths.contains(cell.azimuths) and every index in 0..tilts.size {
     if is_needed(tilts, index, cell.top) { is_needed(tilts, index, sector.top) }
   }
