@@ -244,3 +244,57 @@ test "refusals change nothing, and a shorter interval brings the due time forwar
   for _ in 0..2 { chooser.stop_following(2) }
   expect chooser.following(2) is none
 }
+
+test "an ordinary scan may end just as a visit falls due" {
+  var chooser = after_first_visit()
+  expect chooser.order(51s + 700_268us) == over_cell_1
+}
+
+test "the radar waits for a visit if no scan would end in time" {
+  var chooser = after_first_visit()
+  expect chooser.next_order(at(51s + 700_269us), parked) == :wait(at(60s))
+  expect chooser.order(60s) == over_cell_2
+  expect chooser.following(2) == followed(60s, due: 120s)
+}
+
+test "when the best ordinary scan would run past a due time, a quicker one is chosen" {
+  var chooser = after_first_visit()
+  chooser.report_cell(at(11s), storm(3, 30, 32))
+  (now, sweep) = each((51s, over_cell_1), (53s, (2800, 3400, 50)))
+  expect chooser.order(now) == sweep
+}
+
+test "an ordinary scan that has begun goes on past a due time" {
+  var chooser = after_first_visit()
+  chooser.run(50s, [59s])
+  expect chooser.order(each(59s, 61s)) == (7200, 5800, 150)
+}
+
+test "an ordinary scan of a followed cell doesn't move its due time" {
+  var chooser = after_first_visit()
+  chooser.remove_cell(1)
+  chooser.run(11s, [19s, 22s])
+  expect chooser.last_scan(2) == at(22s) and chooser.following(2) == followed(60s, due: 60s)
+}
+
+test "a due time holds nothing up once its cell is out of view, or no longer followed" {
+  var chooser = after_first_visit()
+  if each(true, false) {
+    chooser.report_cell(at(55s), storm(2, 0, 10))
+  } else {
+    chooser.stop_following(2)
+  }
+
+  expect chooser.order(55s) == over_cell_1
+}
+
+test "a wait ends at the next due time, or when the antenna has to leave for the survey" {
+  var unfollowed = with_two_cells()
+  :wait(departure) = unfollowed.next_order(at(290s), parked) else panic("the radar didn't wait")
+
+  var chooser = with_two_cells()
+  (interval, until) = each((291s, at(291s)), (299s, departure))
+  chooser.follow(0s, 2, interval)
+  chooser.run(0s, [8s, 11s])
+  expect chooser.next_order(at(290s), parked) == :wait(until)
+}

@@ -8,7 +8,7 @@ import ./src/cells {
   CellId, Track, Tracks, keeps_cells, keeps_following, keeps_others, keeps_scan_times,
   only_following_differs,
 }
-import ./src/choice { Opening, best_scan, ends_in_time, no_cell_fits }
+import ./src/choice { Opening, best_scan, earlier, ends_by, ends_in_time, no_cell_fits }
 import ./src/following { Following, is_kept_up, stricter }
 import ./src/physics { can_travel }
 import ./src/reports { Detection, Position, Refusal, checked_interval, is_as_reported }
@@ -19,14 +19,17 @@ import ./src/scans {
 import ./src/sectors { are_marked_for, is_in_view, is_scanned_by, whole_sky }
 import ./src/settings { BadSettings, Settings, is_sound }
 import ./src/sky { Arc, share_an_azimuth }
-import ./src/visits { are_rescheduled, best_visit, can_be_visited }
+import ./src/visits {
+  are_rescheduled, best_visit, can_be_visited, is_due_later_in_view, next_due_time,
+}
 
 pub type Order =
   // Travel to this sweep of a sector scan with the transmitter off, run it, and report it.
   | sector(Sweep)
   // The same, for a sweep of a survey.
   | survey(Sweep)
-  // Keep the transmitter off, and ask again at this time, or sooner if the cells change.
+  // Keep the transmitter off, and ask again at this time, or sooner if the cells change or
+  // you change which are followed.
   | wait(Moment)
 
 pub type Chooser {
@@ -214,10 +217,11 @@ export fn Chooser.next_order(edit self, now: Moment, antenna: Position) -> Order
     }
   }
 
-  // The radar never waits while there's time to scan a cell.
+  // The radar never waits while there's time to scan a cell, before the survey and the next due
+  // time.
   claim if succeeds and result is :wait(_) and antenna.checked() is some(from) {
     opening = Opening { now, from, survey_due: @survey_due, to: @survey[0].start() }
-    no_cell_fits(@tracks, opening, @settings)
+    no_cell_fits(@tracks, opening, @settings, next_due_time(@tracks, now, @settings))
   }
 
   // The estimates take a sweep's speed on trust, so it has to be one that the motor can reach.
@@ -238,7 +242,9 @@ export fn Chooser.next_order(edit self, now: Moment, antenna: Position) -> Order
   }
 
   claim if succeeds and result is :wait(until) and antenna.checked() is some(from) {
-    until == @departure(from) and @remaining.is_empty()
+    until == min(@departure(from), next_due_time(@tracks, now, @settings) else @departure(from))
+      and until > now
+      and @remaining.is_empty()
   }
 
   // **Targets.** A survey's are all the cells that are in view when it begins.
@@ -254,8 +260,9 @@ export fn Chooser.next_order(edit self, now: Moment, antenna: Position) -> Order
   claim if succeeds and result is :sector(_) and antenna.checked() is some(from) {
     opening = Opening { now, from, survey_due: @survey_due, to: @survey[0].start() }
     if not ends_in_time(opening, old @remaining, @settings.antenna) {
+      next_due = next_due_time(old @tracks, now, @settings)
       (best_visit(old @tracks, opening, @settings)?.scan
-            else best_scan(old @tracks, opening, @settings))
+            else best_scan(old @tracks, opening, @settings, next_due))
           is some(scan)
         and @remaining == scan.sweeps
         and @azimuths == scan.sector.azimuths
@@ -277,6 +284,19 @@ export fn Chooser.next_order(edit self, now: Moment, antenna: Position) -> Order
       } else {
         keeps_following(old @tracks, @tracks)
           and every _, track in old @tracks { not can_be_visited(track, opening, @settings) }
+      }
+    }
+  }
+
+  // No ordinary scan begins if it's estimated to run past the due time of a followed cell in view.
+  claim if succeeds and result is :sector(_) and antenna.checked() is some(from) {
+    opening = Opening { now, from, survey_due: @survey_due, to: @survey[0].start() }
+    is_new = not ends_in_time(opening, old @remaining, @settings.antenna)
+    if is_new and best_visit(old @tracks, opening, @settings) is none {
+      every _, track in old @tracks {
+        if is_due_later_in_view(track, now, @settings) {
+          ends_by(track.following?.due, opening, @remaining, @settings.antenna)
+        }
       }
     }
   }
@@ -320,7 +340,8 @@ export fn Chooser.next_order(edit self, now: Moment, antenna: Position) -> Order
     visit.reschedule(edit @tracks, now, @settings)
     visit.scan
   } else {
-    best_scan(@tracks, opening, @settings) else return :wait(departure)
+    next_due = next_due_time(@tracks, now, @settings)
+    best_scan(@tracks, opening, @settings, next_due) else return :wait(earlier(departure, next_due))
   }
 
   scan.sector.mark_targets(edit @tracks, @settings.sectors.pattern.tilts, @settings.forbidden)

@@ -24,6 +24,17 @@ pub spec fn ends_in_time(opening: Opening, sweeps: [Sweep], antenna: Antenna) ->
     < opening.survey_due.micros()
 }
 
+// Whether the sweeps are estimated to end no later than `deadline`, if there is one.
+pub spec fn ends_by(
+  deadline: Moment?,
+  opening: Opening,
+  sweeps: [Sweep],
+  antenna: Antenna,
+) -> Bool {
+  limit = deadline else return true
+  opening.now.micros() + scan_micros(antenna, opening.from, sweeps) <= limit.micros()
+}
+
 // Returns how long the sweeps take, or none if there aren't any or they'd hold up the survey.
 pub fn Opening.fit(self, sweeps: [Sweep], antenna: Antenna) -> Duration? {
   claim (result is not none) == ends_in_time(self, sweeps, antenna)
@@ -50,19 +61,31 @@ pub fn plan_sector(sector: Sector, settings: Settings, from: Azimuth) -> List<Sw
   plan(sector.azimuths, tilts, pattern.speed, settings.forbidden, from)
 }
 
-// Whether there's too little time to scan any cell that's in view, even by itself.
-pub spec fn no_cell_fits(tracks: Tracks, opening: Opening, settings: Settings) -> Bool {
+// Whether there's too little time to scan any cell that's in view, even by itself, before the
+// survey and `deadline`.
+pub spec fn no_cell_fits(
+  tracks: Tracks,
+  opening: Opening,
+  settings: Settings,
+  deadline: Moment?,
+) -> Bool {
   every _, track in tracks {
     if is_in_view(track.cell, settings.sectors.pattern.tilts, settings.forbidden) {
-      takes_too_long(track.cell, opening, settings)
+      takes_too_long(track.cell, opening, settings, deadline)
     }
   }
 }
 
-pub spec fn takes_too_long(cell: Cell, opening: Opening, settings: Settings) -> Bool {
+pub spec fn takes_too_long(
+  cell: Cell,
+  opening: Opening,
+  settings: Settings,
+  deadline: Moment?,
+) -> Bool {
   sector = lone_sector(cell, settings.sectors.margin)
   if plan_sector(sector, settings, opening.from.azimuth) returns sweeps {
     not ends_in_time(opening, sweeps, settings.antenna)
+      or not ends_by(deadline, opening, sweeps, settings.antenna)
   }
 }
 
@@ -79,15 +102,22 @@ pub spec fn can_be_ordered(scan: SectorScan, opening: Opening, settings: Setting
 }
 
 // Returns the scan that relieves the most urgency for each second that it takes, travel included.
-pub fn best_scan(tracks: Tracks, opening: Opening, settings: Settings) -> SectorScan? {
+// It has to end by `deadline`, if there is one, as well as fit before the survey.
+pub fn best_scan(
+  tracks: Tracks,
+  opening: Opening,
+  settings: Settings,
+  deadline: Moment?,
+) -> SectorScan? {
   claim if result is some(scan) { can_be_ordered(scan, opening, settings) }
+  claim if result is some(scan) { ends_by(deadline, opening, scan.sweeps, settings.antenna) }
   claim if result is some(scan) {
     any _, track in tracks {
       counts_for(scan.sector, track.cell, settings.sectors.pattern.tilts, settings.forbidden)
     }
   }
 
-  claim if result is none { no_cell_fits(tracks, opening, settings) }
+  claim if result is none { no_cell_fits(tracks, opening, settings, deadline) }
 
   pattern = settings.sectors.pattern
   visible = tracks.values()
@@ -95,16 +125,20 @@ pub fn best_scan(tracks: Tracks, opening: Opening, settings: Settings) -> Sector
     .sorted_by(track => (track.cell.azimuths.start, track.cell.id))
   cells = visible.map(track => track.cell)
   urgencies = visible.map(track => urgency(track, opening.now))
+  longest = earlier(opening.survey_due, deadline) - opening.now
 
   var best: SectorScan? = none, best_score = 0.0
   for first in 0..cells.size {
     invariant if best is none {
-      every i in 0..first { takes_too_long(cells[i], opening, settings) }
+      every i in 0..first { takes_too_long(cells[i], opening, settings, deadline) }
     }
 
     var bound: TimeBound? = none
     for step, candidate in sectors_from(cells, urgencies, first, settings.sectors) {
-      invariant if best is none and step > 0 { takes_too_long(cells[first], opening, settings) }
+      invariant if best is none and step > 0 {
+        takes_too_long(cells[first], opening, settings, deadline)
+      }
+
       invariant step > 0 or bound is none
 
       sector = candidate.sector
@@ -115,13 +149,14 @@ pub fn best_scan(tracks: Tracks, opening: Opening, settings: Settings) -> Sector
 
       // Planning is slow, so it's skipped for a sector that can't fit or can't win.
       if bound is some(known) and known.applies_to(sector) {
-        if known.least > opening.survey_due - opening.now { continue }
+        if known.least > longest { continue }
         if score_of(candidate, known.least) <= best_score { continue }
       }
 
       sweeps = plan_sector(sector, settings, opening.from.azimuth)
       bound = TimeBound(sector, sweeps, settings.antenna)
       time = opening.fit(sweeps, settings.antenna) else continue
+      if time > longest { continue }
       score = score_of(candidate, time)
       if best is none or score > best_score {
         (best, best_score) = (SectorScan { sector, sweeps }, score)
@@ -131,6 +166,8 @@ pub fn best_scan(tracks: Tracks, opening: Opening, settings: Settings) -> Sector
 
   best
 }
+
+pub fn earlier(time: Moment, other: Moment?) -> Moment { min(time, other else time) }
 
 // The part of a sector's time that doesn't depend on which end each tilt begins at. A wider or
 // taller sector with the same start sweeps, skips and climbs at least as much, so it's no quicker.

@@ -15,7 +15,7 @@ fn storm(start: Azimuth, waited: Duration, growth: Int = 0, top: Elevation = 300
 
 // Returns where the chosen sector's cells begin and end.
 fn choose(storms: [Track], opening: Opening = roomy) -> (Int, Int)? {
-  scan = try best_scan(Map.of(storms, track => (track.cell.id, track)), opening, site)
+  scan = try best_scan(Map.of(storms, track => (track.cell.id, track)), opening, site, none)
   cells = scan.sector.azimuths
   (cells.start + site.sectors.margin, cells.end() - site.sectors.margin)
 }
@@ -91,7 +91,7 @@ test "a scan that's estimated to take no time doesn't keep the radar from other 
   var speck = storm(18_000, 0s, 0, 50)
   speck.cell.azimuths.width = 0
   tracks = Map.of([speck, storm(9000, 4m)], track => (track.cell.id, track))
-  expect best_scan(tracks, roomy, settings)?.sector.azimuths.start == 9000
+  expect best_scan(tracks, roomy, settings, none)?.sector.azimuths.start == 9000
 }
 
 // Angles are on a grid of 5° that crosses north, so that cells often overlap, and edges meet.
@@ -134,7 +134,12 @@ fn sector_around(group: [Cell], leader: Cell, rules: SectorRules) -> Sector? {
 }
 
 // Tries every subset of the cells, and returns each scan that fits, with the README's score for it.
-fn all_scans(tracks: [Track], opening: Opening, settings: Settings) -> List<(List<Sweep>, F64)> {
+fn all_scans(
+  tracks: [Track],
+  opening: Opening,
+  settings: Settings,
+  deadline: Moment?,
+) -> List<(List<Sweep>, F64)> {
   var groups: List<List<Track>> = [[]]
   for track in tracks { groups += groups.map(group => group + [track]) }
 
@@ -150,6 +155,7 @@ fn all_scans(tracks: [Track], opening: Opening, settings: Settings) -> List<(Lis
       sector = sector_around(cells, leader, settings.sectors) else continue
       sweeps = plan_sector(sector, settings, opening.from.azimuth)
       time = opening.fit(sweeps, settings.antenna) else continue
+      if deadline is some(limit) and opening.now + time > limit { continue }
       scans.push((sweeps, relieved / max(time.float_seconds(), 0.1)))
     }
   }
@@ -162,6 +168,7 @@ test "the chosen scan is the best that any group of neighbors could have" (
   obstacles: [Patch; 2],
   limits: [Eighth; 3],
   bearing: Eighth,
+  next_visit: Eighth,
 ) {
   var settings = site
   settings.forbidden =
@@ -177,9 +184,10 @@ test "the chosen scan is the best that any group of neighbors could have" (
   tracks = List.filled_by(clouds.size, i => clouds[i].track(u64(i)))
   tilts = settings.sectors.pattern.tilts
   visible = tracks.filter(track => is_visible(track.cell, tilts, settings.forbidden))
-  scans = all_scans(visible, opening, settings)
+  deadline = each<Moment?>(none, at(5s + next_visit * 4s))
+  scans = all_scans(visible, opening, settings, deadline)
 
-  chosen = best_scan(Map.of(tracks, track => (track.cell.id, track)), opening, settings)
+  chosen = best_scan(Map.of(tracks, track => (track.cell.id, track)), opening, settings, deadline)
   expect (chosen is none) == scans.is_empty()
   if scans.max_by(((_, score)) => score) is some((_, best)) {
     expect scans.any(((sweeps, score)) => sweeps == chosen?.sweeps and score > best * (1.0 - 1e-9))

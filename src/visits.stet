@@ -17,7 +17,8 @@ pub spec fn is_due_in_view(track: Track, now: Moment, settings: Settings) -> Boo
 }
 
 pub spec fn can_be_visited(track: Track, opening: Opening, settings: Settings) -> Bool {
-  is_due_in_view(track, opening.now, settings) and not takes_too_long(track.cell, opening, settings)
+  is_due_in_view(track, opening.now, settings)
+    and not takes_too_long(track.cell, opening, settings, none)
 }
 
 // Whether the cell can be visited, and no other that can has an earlier due time, or the same one
@@ -68,7 +69,7 @@ pub fn best_visit(tracks: Tracks, opening: Opening, settings: Settings) -> Visit
 }
 
 fn fits_alone(cell: Cell, opening: Opening, settings: Settings) -> Bool {
-  claim result == not takes_too_long(cell, opening, settings)
+  claim result == not takes_too_long(cell, opening, settings, none)
 
   opening.fit(Visit(core_of(cell), opening, settings).scan.sweeps, settings.antenna) is not none
 }
@@ -84,7 +85,7 @@ fn Visit.new(core: Sector, opening: Opening, settings: Settings) -> Visit {
 // Of the sectors of `cells` that fit and hold `cell`, takes the one that holds the most of them,
 // and then the quickest. Ties go to the one whose first cell comes first.
 fn visit_to(cell: Cell, cells: [Cell], opening: Opening, settings: Settings) -> Visit {
-  proved require not takes_too_long(cell, opening, settings)
+  proved require not takes_too_long(cell, opening, settings, none)
   claim can_be_ordered(result.scan, opening, settings)
   claim result.scan.sector == result.core.widened(settings.sectors.margin)
   claim holds(result.core, cell, settings.sectors.pattern.tilts)
@@ -149,4 +150,33 @@ pub fn Visit.reschedule(self, edit tracks: Tracks, now: Moment, settings: Settin
     if not @core.takes_in(track.cell, settings.sectors.pattern.tilts) { continue }
     if edit track.following is some(following) { following.due = now + following.interval }
   }
+}
+
+pub spec fn is_due_later_in_view(track: Track, now: Moment, settings: Settings) -> Bool {
+  track.following is some(following)
+    and following.due > now
+    and is_in_view(track.cell, settings.sectors.pattern.tilts, settings.forbidden)
+}
+
+// Returns the earliest due time that's still ahead, among the followed cells in view.
+pub fn next_due_time(tracks: Tracks, now: Moment, settings: Settings) -> Moment? {
+  claim every _, track in tracks {
+    if is_due_later_in_view(track, now, settings) and track.following is some(following) {
+      result is some(time) and time <= following.due
+    }
+  }
+
+  claim if result is some(time) {
+    any _, track in tracks {
+      is_due_later_in_view(track, now, settings) and track.following?.due == time
+    }
+  }
+
+  tilts = settings.sectors.pattern.tilts
+  tracks
+    .filter_map((_, track) => {
+      due = try track.following?.due
+      if due > now and is_visible(track.cell, tilts, settings.forbidden) { due } else { none }
+    })
+    .min()
 }
