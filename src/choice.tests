@@ -1,7 +1,8 @@
 import ../site { at, site }
 import ./cells { Cell }
+import ./clouds { Cloud, Eighth, Patch, sector_around, site_with, subsets }
 import ./sectors { SectorRules }
-import ./sky { Arc, Azimuth, Elevation, Zone, full_turn }
+import ./sky { Arc, Azimuth, Elevation, Zone }
 
 const south = Pointing { azimuth: 18_000, elevation: 50 }
 
@@ -94,45 +95,6 @@ test "a scan that's estimated to take no time doesn't keep the radar from other 
   expect best_scan(tracks, roomy, settings, none)?.sector.azimuths.start == 9000
 }
 
-// Angles are on a grid of 5° that crosses north, so that cells often overlap, and edges meet.
-type Eighth = Int where 0 <= it < 8
-
-data Patch { place: Int where 0 <= it < 24, width: Eighth, top: Eighth }
-data Cloud { patch: Patch, growth: Eighth, waited: Eighth }
-
-const widths = [0, 500, 1000, 1500, 3000, 9000, 20_000, full_turn]
-
-fn Patch.azimuths(self) -> Arc {
-  Arc { start: (34_000 + @place * 500) % full_turn, width: widths[@width] }
-}
-
-fn Cloud.track(self, id: u64) -> Track {
-  cell = Cell { id, azimuths: @patch.azimuths(), top: @patch.top * 100, growth: @growth * 5 - 5 }
-  Track { cell, last_scan: at(@waited * -20s) }
-}
-
-// Returns the sector that begins with `leader` and holds the whole group, if the rules allow one.
-fn sector_around(group: [Cell], leader: Cell, rules: SectorRules) -> Sector? {
-  spans = group.map(cell => {
-    from = (cell.azimuths.start - leader.azimuths.start).floor_mod(full_turn)
-    (from, min(from + cell.azimuths.width, full_turn))
-  })
-
-  var width = 0
-  for (from, to) in spans.sorted() {
-    if from - width > rules.neighbor_gap { return none }
-    width = max(width, to)
-  }
-
-  top = try group.map(cell => cell.top).max()
-  is_just_leader = width == leader.azimuths.width
-    and tilts_up_to(rules.pattern.tilts, top) == tilts_up_to(rules.pattern.tilts, leader.top)
-  if width > rules.widest and not is_just_leader { return none }
-
-  start = (leader.azimuths.start - rules.margin).floor_mod(full_turn)
-  Sector { azimuths: Arc { start, width: min(width + 2 * rules.margin, full_turn) }, top }
-}
-
 // Tries every subset of the cells, and returns each scan that fits, with the README's score for it.
 fn all_scans(
   tracks: [Track],
@@ -140,11 +102,8 @@ fn all_scans(
   settings: Settings,
   deadline: Moment?,
 ) -> List<(List<Sweep>, F64)> {
-  var groups: List<List<Track>> = [[]]
-  for track in tracks { groups += groups.map(group => group + [track]) }
-
   var scans = List<(List<Sweep>, F64)>()
-  for group in groups {
+  for group in subsets(tracks) {
     cells = group.map(track => track.cell)
     relieved = group.sum(track => {
       waited = (opening.now - track.last_scan).float_seconds()
@@ -170,15 +129,7 @@ test "the chosen scan is the best that any group of neighbors could have" (
   bearing: Eighth,
   next_visit: Eighth,
 ) {
-  var settings = site
-  settings.forbidden =
-    obstacles.map(patch => Zone { azimuths: patch.azimuths(), lowest: 0, highest: patch.top * 50 })
-  if each(false, true) {
-    settings.sectors.margin = limits[0] * 100
-    settings.sectors.neighbor_gap = widths[limits[1]]
-    settings.sectors.widest = widths[limits[2]]
-  }
-
+  settings = site_with(obstacles, each<[Eighth; 3]?>(none, limits))
   from = Pointing { azimuth: bearing * 4500, elevation: 50 }
   opening = Opening { now: at(0s), from, survey_due: at(each(15s, 30s, 1h)), to: from }
   tracks = List.filled_by(clouds.size, i => clouds[i].track(u64(i)))
