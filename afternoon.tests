@@ -3,6 +3,7 @@
 import ./scanchooser { Chooser }
 import ./site { at, site }
 import ./src/antenna { Antenna, Axis, Pointing, Sweep }
+import ./src/following { Following }
 import ./src/reports { Detection, Position }
 import ./src/scans { Pattern }
 import ./src/settings { Settings }
@@ -29,6 +30,9 @@ type Event =
   | splits(Sixth, Storm, Storm)
   | merges(Sixth, Sixth, Storm)
   | dies(Sixth)
+  // The second number picks the interval.
+  | is_followed(Sixth, Sixth)
+  | is_let_go(Sixth)
   // The sweep takes its time, but isn't reported.
   | sweep_lost
   // The antenna gets to the sweep's start, and the control program gives it up.
@@ -37,6 +41,7 @@ type Event =
   | stalls(Sixth)
 
 const stalls = [1us, 2s, 20s, 2m, 5m, 17m]
+const intervals = [1s, 10s, 30s, 1m, 5m, 1h]
 
 fn Pedestal.antenna(self) -> Antenna {
   Antenna {
@@ -93,7 +98,12 @@ fn move_time(angle: Int, speed: Int, acceleration: Int) -> Duration {
 data Glimpse { turn: Int, shapes: List<Detection> }
 
 // The test's own record of a cell. It has a glimpse for each order that may have begun this scan.
-data Record { detection: Detection, last_scan: Moment, glimpses: List<Glimpse> = [] }
+data Record {
+  detection: Detection,
+  last_scan: Moment,
+  glimpses: List<Glimpse> = [],
+  following: Following? = none,
+}
 
 // A control program whose antenna moves by physics of its own, and not by the library's estimates.
 type Radar {
@@ -133,9 +143,12 @@ fn Radar.new(storms: [Storm], obstacles: [Obstacle], antenna: Antenna) -> Radar 
 fn Radar.obey(edit self, event: Event = :calm) {
   @turn += 1
   position = Position { azimuth: @pointing.azimuth, elevation: @pointing.elevation }
-  match @chooser.next_order(@now, position) {
+  order = @chooser.next_order(@now, position)
+  if order is :sector(_) { @note_visited_cells() }
+  match order {
     :wait(until) => {
       expect @now < until < @survey_due and not @is_surveying
+      expect @chooser.cells_in_scan().is_empty()
       (@now, @is_behind) = (until, false)
       @forget_scan()
       @undergo(event)
@@ -160,9 +173,21 @@ fn Radar.obey(edit self, event: Event = :calm) {
   expect @chooser.survey_due() == @survey_due
   for cell in @cells {
     expect @chooser.last_scan(cell.detection.id) == cell.last_scan
+    expect @chooser.following(cell.detection.id) == cell.following
   }
 
-  expect @chooser.last_scan(@free_id()) is none
+  expect @chooser.last_scan(@free_id()) is none and @chooser.following(@free_id()) is none
+}
+
+// An order may only move a due time that has come, and then its scan has to be for that cell.
+fn Radar.note_visited_cells(edit self) {
+  for edit cell in @cells {
+    id = cell.detection.id
+    if edit cell.following is some(following) and @chooser.following(id) != following {
+      expect following.due <= @now and @chooser.cells_in_scan().has(id)
+      following.due = @now + following.interval
+    }
+  }
 }
 
 fn Radar.begin_survey(edit self, start: Pointing) {
@@ -221,6 +246,18 @@ fn Radar.undergo(edit self, event: Event) {
       cell = @pick(which) else return
       @chooser.remove_cell(cell.detection.id)
     }
+    :is_followed(which, length) => {
+      cell = @pick(which) else return
+      interval = intervals[length]
+      @chooser.follow_cell(@now, cell.detection.id, interval.micros())
+      due = min(cell.following?.due else @now, @now + interval)
+      @cells.push(Record { ..cell, following: Following { interval, due } })
+    }
+    :is_let_go(which) => {
+      cell = @pick(which) else return
+      @chooser.stop_following(cell.detection.id)
+      @cells.push(Record { ..cell, following: none })
+    }
   }
 }
 
@@ -230,7 +267,12 @@ fn Record.merged_with(self, other: Record, detection: Detection) -> Record {
     Glimpse { turn: mine.turn, shapes: mine.shapes + theirs.shapes }
   })
 
-  Record { detection, last_scan: min(@last_scan, other.last_scan), glimpses }
+  halves = [@following, other.following].filter_map(half => half)
+  following = halves.min_by(half => half.due).map(soonest => {
+    Following { ..soonest, interval: halves.map(half => half.interval).sorted()[0] }
+  })
+
+  Record { detection, last_scan: min(@last_scan, other.last_scan), glimpses, following }
 }
 
 // Takes a cell out of the records, unless the sky is clear.
@@ -304,11 +346,12 @@ const whole_sky = Detection { id: 0, start: 0, width: full_turn, top: 9000, grow
 // Finishes a sweep. A cell may count as scanned only if this scan swept it and still reaches it,
 // and after a survey with no gap it has to.
 fn Radar.finish(edit self, sweep: Sweep) {
+  labels = @chooser.cells_in_scan()
   @chooser.finish_sweep(@now, sweep)
   @log.push((@turn, sweep))
 
   ends_survey = @is_surveying and @has_swept(whole_sky, 0)
-  var ends_scan = false
+  var counted = List<u64>()
   for i in 0..@cells.size {
     id = @cells[i].detection.id
     is_counted = @chooser.last_scan(id) != @cells[i].last_scan
@@ -323,11 +366,13 @@ fn Radar.finish(edit self, sweep: Sweep) {
 
     expect is_swept and not @has_missed(@cells[i].detection)
     @cells[i].last_scan = @now
-    ends_scan = true
+    counted.push(id)
     if not @is_surveying { @sector_visits.add(id) }
   }
 
-  if ends_survey { @end_survey() } else if ends_scan { @forget_scan() }
+  // Either the scan goes on for the same cells, or it has ended and counted for just those.
+  expect labels == if counted.is_empty() { @chooser.cells_in_scan() } else { counted.sorted() }
+  if ends_survey { @end_survey() } else if not counted.is_empty() { @forget_scan() }
 }
 
 fn Radar.end_survey(edit self) {
@@ -365,8 +410,13 @@ test "every survey starts on the dot, even if sweeps are lost or given up" (
   obstacles: [Obstacle; 2],
   losses: [Bool; 4],
   pedestal: Pedestal,
+  lengths: [Sixth; 3],
 ) {
   var radar = Radar.new(storms, obstacles, each(site.antenna, pedestal.antenna()))
+  if each(false, true) {
+    for length in lengths { radar.undergo(:is_followed(0, length)) }
+  }
+
   mishap = each(Event.sweep_lost, Event.sweep_given_up)
   for turn in 0..Int.max_value() {
     if radar.survey_starts.size == 3 { break }
@@ -388,7 +438,26 @@ test "each of a few steady cells gets a sector scan, unless it's hidden" (
   }
 }
 
-test "scan times and the schedule stay true as cells move, split, merge and die" (
+test "among 20 cells, a followed one is visited on the dot until the survey is near" (
+  storms: [Storm; 20],
+) {
+  var radar = Radar.new(storms, [], site.antenna)
+  while radar.survey_due == at(1m) { radar.obey() }
+
+  // No scan of one cell takes as long as this interval, with the travel to it and from it.
+  radar.undergo(:is_followed(0, 3))
+  var due = radar.now
+  while due + 1m < radar.survey_due {
+    while radar.now < due { radar.obey() }
+    radar.obey()
+    due += 1m
+    expect radar.chooser.following(0) == Following { interval: 1m, due }
+  }
+
+  expect due >= at(5m)
+}
+
+test "scan times, due times and the schedule stay true as cells move, split, merge and die" (
   storms: [Storm; 5],
   obstacles: [Obstacle; 2],
   events: [Event; 24],
