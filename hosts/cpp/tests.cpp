@@ -102,6 +102,7 @@ struct Crowd {
   int spread;
   int widest_sector;
   int seconds_to_survey;
+  bool is_followed = false;
 };
 
 // Returns the processor's time for one order among a thousand cells, so that a busy machine doesn't add to it.
@@ -117,6 +118,7 @@ static double seconds_to_choose(Crowd crowd) {
   auto below = [&](int limit) { return int64_t(random() % limit); };
   for (radar::CellId id = 0; id < 1000; id++) {
     chooser.report_cell(0, {id, below(crowd.spread), below(15'00), below(18'00), below(30)});
+    if (crowd.is_followed) chooser.follow_cell(0, id, 60 * second);
   }
 
   std::clock_t start = std::clock();
@@ -133,7 +135,11 @@ static void choosing_is_quick_in_any_crowd() {
   for (int masts : {2, 30}) {
     for (int spread : {1, 70'00, 360'00}) {
       for (int widest : {90'00, 360'00}) {
-        for (int seconds : {2, 30, 3000}) EXPECT(seconds_to_choose({masts, spread, widest, seconds}) < 5);
+        for (int seconds : {2, 30, 3000}) {
+          for (bool is_followed : {false, true}) {
+            EXPECT(seconds_to_choose({masts, spread, widest, seconds, is_followed}) < 5);
+          }
+        }
       }
     }
   }
