@@ -271,6 +271,8 @@ export fn Chooser.next_order(edit self, now: Moment, antenna: Position) -> Order
         )
         and any _, track in @tracks { track.is_target }
     }
+  } by {
+    prove every id, track in old @tracks { @tracks.has(id) and @tracks[id].cell == track.cell }
   }
 
   // **Visits.** If a due cell could be visited, the radar doesn't wait or begin an ordinary scan.

@@ -1,7 +1,7 @@
 // Combines neighboring cells into sectors.
 
 import ./antenna { Sweep }
-import ./cells { Cell, Tracks, keeps_cells, keeps_scan_times }
+import ./cells { Cell, Tracks, keeps_cells, keeps_following, keeps_scan_times }
 import ./scans { Pattern, sweeps_across }
 import ./sky {
   Arc, Elevation, Width, Zone, clockwise_angle, full_turn, is_partly_open, lies_within, open_arcs,
@@ -218,6 +218,7 @@ pub spec fn is_scanned_by(
 // Notes which cells will count as scanned if a scan of the sector, which is beginning, is finished.
 pub fn Sector.mark_targets(self, edit tracks: Tracks, tilts: [Elevation], zones: [Zone]) {
   claim keeps_cells(old tracks, tracks) and keeps_scan_times(old tracks, tracks)
+  claim keeps_following(old tracks, tracks)
   claim are_marked_for(self, tracks, tilts, zones)
   claim every _, track in tracks { track.origins == [track.cell] }
 
