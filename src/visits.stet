@@ -64,33 +64,17 @@ pub fn best_visit(tracks: Tracks, opening: Opening, settings: Settings) -> Visit
   due_cells = tracks.filter_map((_, track) => due_cell(track, opening.now, settings))
   fitting = due_cells.filter(one => fits_alone(one.cell, opening, settings))
   next = try fitting.min_by(one => (one.due, one.cell.id))
-  prove every _, track in tracks {
-    if can_be_visited(track, opening, settings) {
-      due_cell(track, opening.now, settings) is some(one) and fitting.has(one)
-    }
-  }
 
-  prove every one in fitting {
-    next.due < one.due or (next.due == one.due and next.cell.id <= one.cell.id)
-  }
-
-  prove every _, track in tracks {
-    if can_be_visited(track, opening, settings) and track.following is some(theirs) {
-      next.due < theirs.due or (next.due == theirs.due and next.cell.id <= track.cell.id)
-    }
-  }
-
-  prove due_cells.has(next)
-  prove not takes_too_long(next.cell, opening, settings, none)
-  prove any _, track in tracks { due_cell(track, opening.now, settings) == next }
-  prove any _, track in tracks {
-    track.cell == next.cell
-      and track.following?.due == next.due
-      and can_be_visited(track, opening, settings)
-  }
-
+  // `next` comes from one of the tracks, and was compared with each that can be visited.
   prove any _, track in tracks {
     track.cell == next.cell and is_next(track, tracks, opening, settings)
+  } by {
+    prove any _, track in tracks { due_cell(track, opening.now, settings) == next }
+    prove every _, track in tracks {
+      if can_be_visited(track, opening, settings) {
+        due_cell(track, opening.now, settings) is some(one) and fitting.has(one)
+      }
+    }
   }
 
   cells = due_cells.map(one => one.cell).sorted_by(cell => (cell.azimuths.start, cell.id))
