@@ -1,5 +1,5 @@
 // A control program for half an hour of storms, with a simulated antenna, detector and clock.
-// It prints what the radar did, and exits with 1 if it broke a rule.
+// It follows one of them, prints what the radar did, and exits with 1 if it broke a rule.
 #include <algorithm>
 #include <cmath>
 #include <cstdio>
@@ -109,6 +109,15 @@ struct Weather {
   }
 };
 
+static void print_cells(radar::Moment now, const char *event, const std::vector<radar::CellId> &ids) {
+  std::printf("%02d:%02d  %s", int(now / minute), int(now / second % 60), event);
+  for (radar::CellId id : ids) std::printf(" %d", int(id));
+  std::printf("\n");
+}
+
+// The storm that's being studied. It splits after ten minutes, and both parts are then followed.
+constexpr radar::CellId studied = 1;
+
 int main() {
   Hardware hardware{site_settings()};
   Weather weather;
@@ -116,16 +125,31 @@ int main() {
   std::map<radar::CellId, int> scans;
   int surveys = 0;
   radar::Moment last_survey_due = -1;
+  int visits = 0, late_visits = 0;
+  bool was_survey = false;
+
+  weather.report(chooser, hardware.now);
+  chooser.follow_cell(hardware.now, studied, minute);
 
   while (hardware.now < 30 * minute) {
     weather.report(chooser, hardware.now);
+    radar::Moment visit_due = chooser.following(studied)->due;
     radar::Order order = chooser.next_order(hardware.now, hardware.pointing);
     if (order.kind == scanchooser_Order_wait) {
       hardware.now = order.wait;
       continue;
     }
 
+    // A cell's due time moves on as a visit to it begins.
+    if (chooser.following(studied)->due != visit_due) {
+      require(hardware.now == visit_due || was_survey, "only a survey makes this storm's visit late");
+      visits++;
+      if (hardware.now > visit_due) late_visits++;
+      print_cells(hardware.now, "visit begins, for", chooser.cells_in_scan());
+    }
+
     bool is_survey = order.kind == scanchooser_Order_survey;
+    was_survey = is_survey;
     const radar::Sweep &sweep = is_survey ? order.survey : order.sector;
     hardware.travel_to(sweep);
     if (is_survey && chooser.survey_due() != last_survey_due) {
@@ -136,22 +160,21 @@ int main() {
     hardware.run(sweep);
     chooser.finish_sweep(hardware.now, sweep);
 
-    std::string scanned;
+    std::vector<radar::CellId> scanned;
     for (auto &[id, cell] : weather.cells) {
       if (chooser.last_scan(id) != hardware.now) continue;
-      scanned += " " + std::to_string(id);
+      scanned.push_back(id);
       scans[id]++;
     }
-    if (!scanned.empty()) {
-      std::printf("%02d:%02d  %s saw%s\n", int(hardware.now / minute), int(hardware.now / second % 60),
-                  is_survey ? "SURVEY" : "sector", scanned.c_str());
-    }
+    if (!scanned.empty()) print_cells(hardware.now, is_survey ? "SURVEY saw" : "sector saw", scanned);
   }
 
   std::printf("\n%d surveys, all on time\n", surveys);
+  std::printf("%d visits to cell %d, of which surveys held up %d\n", visits, int(studied), late_visits);
   for (auto &[id, cell] : weather.cells) {
     std::printf("cell %d, growing %2d%% a minute: %d scans\n", int(id), int(cell.growth), scans[id]);
   }
   require(surveys == 5, "a survey every six minutes");
+  require(visits == 4 * surveys, "a visit every minute between surveys");
   require(scans[1] > scans[5] && scans[5] > scans[2], "faster growth gets more scans");
 }
