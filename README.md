@@ -1,7 +1,8 @@
 # Storm Radar Scan Chooser
 A library that tells a C++ control program which sweep its research radar should run next. It
-revisits growing storm cells, wastes little time on antenna travel, and keeps the regular survey of
-the whole sky on schedule. The program keeps the antenna, the signal processing and the clock.
+revisits growing storm cells, follows those you choose at a set interval, wastes little time on
+antenna travel, and keeps the regular survey of the whole sky on schedule. The program keeps the
+antenna, the signal processing and the clock.
 
 ## Build it, and run the demo
 ```sh
@@ -11,7 +12,7 @@ cc -O2 -c out/scanchooser_try.c -o out/try.o
 c++ -std=c++20 -O2 -Iout hosts/cpp/monsoon.cpp out/rt.o out/try.o out/libscanchooser.a -pthread -o out/monsoon
 out/monsoon
 ```
-The demo follows simulated storms for half an hour, and prints each scan.
+The demo scans simulated storms for half an hour, follows one every minute, and prints each scan.
 
 | In hosts/cpp/ | What it is |
 |-|-|
@@ -52,6 +53,31 @@ Its scan goes on from the next sweep, but counts for no cell. So **a cell whose 
 as urgent, and may be chosen again** until it's reported lower or removed. The library never gives a
 sweep up by itself. One that you don't pass back is ordered again.
 
+## Follow a storm
+```cpp
+chooser.follow_cell(now, /* cell */ 1, /* every */ 60 * radar::second);  // From 1 s to 1 hour
+radar::Order order = chooser.next_order(now, antenna);
+auto labels = chooser.cells_in_scan();  // {1}
+auto following = chooser.following(1);  // Its interval and due time, or nullopt if it isn't followed
+chooser.stop_following(1);
+```
+The cell is due at once, so if you were told to wait, ask again. A due cell gets a *visit*, which is a
+sector scan that comes before any ordinary one. It's next due one interval after that visit is first
+ordered. Following it again changes the interval, and never puts off its due time. Both parts of a
+split are followed, and so is a merged cell if either half was.
+
+`cells_in_scan` lists the cells that the scan under way, of any kind, would count for if it ended now.
+To label your data, ask **before** `finish_sweep`, since there are none once the scan has ended.
+
+- **Surveys and other visits can make a visit late,** and the visits after it then count from the late
+  one. So can a scan that's slower than its estimate, or had begun before you followed the cell.
+- **Short intervals starve other cells.** If visits take up most of the interval, cells that aren't
+  followed may only ever be surveyed. Each split adds a followed cell, so stop those you don't need.
+- A visit that's given up or dropped isn't made up.
+- A cell that's out of view, or whose scan doesn't fit before the survey, stays due and isn't visited.
+- A followed cell can get ordinary scans between its visits. Only a visit moves its due time on, which
+  is how monsoon.cpp tells them apart.
+
 ## Before you set up a radar
 - Widen each forbidden zone by the beam's half-width and the pointing error, since it's compared with
   where the dish points. That's more azimuth the higher the dish points. Straight up, every azimuth is
@@ -65,9 +91,9 @@ sweep up by itself. One that you don't pass back is ordered again.
   going back, and you need a new chooser.
 - Make `antenna.settling` cover your own delay for each sweep, including the time that `next_order`
   takes. A sector scan that falls so far behind its estimate that it no longer fits is dropped.
-- A bad angle, id, time, sweep or order of events throws `radar::Refused`, and the constructor throws
-  `std::invalid_argument` for bad settings. Go through chooser.hpp, since the C functions beneath it end
-  the process if a time or a field of a sweep is out of range.
+- A bad angle, id, time, interval, sweep or order of events throws `radar::Refused`, and the constructor
+  throws `std::invalid_argument` for bad settings. Go through chooser.hpp, since the C functions beneath
+  it end the process if a time or a field of a sweep is out of range.
 
 ## How it chooses
 Each cell is a possible sector, and so is each group of neighbors, whatever other cells lie among
@@ -80,15 +106,21 @@ relieves the most urgency per second wins. A cell's urgency is
 where growth is in percent per minute, and counts as 0 for a decaying cell. So the radar favors
 growing cells. A steady one gains on them as it waits, but the next survey may come before its turn.
 
+A visit goes to the cell that has been due the longest, or of several, the lowest id. Its sectors are
+formed from the due cells in view alone. Of those that fit and hold that cell, the one that holds the
+most of them wins, and then the quickest. Between visits, an ordinary scan begins only if it's
+estimated to end by the next due time of a followed cell in view. If none would, the radar waits.
+
 Choosing took 2 ms among 100 cells and 70 ms among 1,000, or 15 ms and 0.35 s with 30 zones. The worst
-that was found, with no limit on a sector's width either, was 1.3 s. NOTES.md has the smaller rules.
+that was found, with no limit on a sector's width either, was 1.3 s. With all 1,000 followed and due, a
+visit took 25 ms to choose, and 0.6 s at worst. NOTES.md has the smaller rules.
 
 ## What's proved
 For all settings, and any sequence of calls, as long as the times stay within the clock's range:
-- **Forbidden directions.** No sweep that's ordered, in a sector or a survey, points into a forbidden
-  zone anywhere along its path, including across north.
+- **Forbidden directions.** No sweep that's ordered, in a visit, an ordinary scan or a survey, points
+  into a forbidden zone anywhere along its path, including across north.
 - **Time.** A sector's sweep is ordered only if it, the rest of its scan and the travel to the survey's
-  start are estimated to end before the survey is due.
+  start are estimated to end before the survey is due. That includes a visit's.
 - **Estimates.** A move's estimate is enough for both motors to speed up, turn and brake, and for the
   dish to settle. A sweep's is enough to run it from rest to rest. In each case 2 µs less wouldn't be.
   No sweep is faster than its motor.
@@ -98,8 +130,18 @@ For all settings, and any sequence of calls, as long as the times stay within th
   the original schedule that hasn't passed, however many were missed, and `survey_due` returns that time.
 - **Progress.** Between surveys, a sector scan goes on from its first unreported sweep for as long as
   the rest of it fits. The radar waits only if there's no time for the scan that it would plan for any
-  one cell that's in view. A cell is in view if some of it may be swept, at the lowest tilt or at
-  one that's no higher than its top.
+  one cell that's in view, before the survey and the next due time of a followed cell in view. It waits
+  until that due time, or until it has to leave for the survey if that's sooner. A cell is in view if
+  some of it may be swept, at the lowest tilt or at one that's no higher than its top.
+- **Visits.** When a new sector scan is to be chosen, it's a visit if any due cell is in view and its scan
+  alone fits. It holds the one of those with the earliest due time, then the lowest id. Each due cell in
+  view that it holds is next due its own interval later. No other order, and no sweep, moves a due time.
+- **Between visits.** No ordinary scan begins if it's estimated to run past a due time that's still
+  ahead for a followed cell in view.
+- **Following.** A newly followed cell is due at once. One that's followed again is due at the earlier of
+  its due time and one new interval from now. Both parts of a split inherit the interval and due time.
+  A merged cell gets the shorter interval and the earlier due time of its followed halves. Reporting a
+  cell changes neither.
 - **Cells.** A cell is kept with the angles and growth that were last reported. When it splits, both
   parts get its last scan time. A merged cell gets the earlier of the two. No other cell is touched.
 - **Which cells a scan counts for.** A survey takes in every cell that's in view when it begins. A
@@ -107,13 +149,14 @@ For all settings, and any sequence of calls, as long as the times stay within th
   of a split stay in it, a merged cell only if both halves were, and a new cell doesn't join. When a
   survey ends, it counts for all its cells. A sector scan counts for just those that, as last reported,
   still share an azimuth with its sector, margins and forbidden parts included. But a scan of either
-  kind with a sweep given up changes no cell's last scan time.
+  kind with a sweep given up changes no cell's last scan time. `cells_in_scan` returns just the cells
+  that the scan under way would count for, in rising order.
 - **Scan times.** A cell counts as scanned only at a scan's last sweep. By then, sweeps that were
   reported as finished have passed over all its allowed azimuths, at each tilt up to the first that
   tops it. That's the cell, or the cells that it came from, **as last reported before the scan began**.
-- **Refusals.** Bad settings, a bad angle or id, a sweep out of turn and a clock that goes back are
-  refused, and nothing else is. A refused call changes nothing. The library never panics on arguments
-  that are in range, unless memory runs out.
+- **Refusals.** Bad settings, a bad angle, id or interval, a sweep out of turn and a clock that goes
+  back are refused, and nothing else is. A refused call changes nothing. The library never panics on
+  arguments that are in range, unless memory runs out.
 
 The proofs stop at the library's edge. Their antenna is the ideal one in src/physics.stet, with the
 speeds and accelerations that you give, and nothing here has been compared with a real one. They
@@ -123,12 +166,13 @@ sweeps.
 ## What's only tested
 - How neighbors are combined, and which of the sectors that fit wins. A model tries every group of six
   generated cells, and the chosen scan has to be its best.
-- That choosing is quick, among 1,000 cells.
+- Which due neighbors share a visit. A second model tries every group of the due cells among six.
+- That choosing is quick, among 1,000 cells, with none or all of them followed.
 - That a scan zigzags upward, and that among zones that rise from the ground, a survey only stops at
   one or after a whole circle. A plan isn't always the quickest possible.
-- That a whole run begins each survey on time. afternoon.tests moves generated antennas by physics of
-  its own, while cells move, split, merge and die, sweeps are lost or given up, and the control
-  program stalls.
+- That a whole run begins each survey on time, and between surveys, each visit to a lone followed cell.
+  afternoon.tests moves generated antennas by physics of its own, while cells are followed, move, split,
+  merge and die, sweeps are lost or given up, and the control program stalls.
 - Which reason a refusal gives.
 - The C++ code.
 
