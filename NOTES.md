@@ -1,12 +1,19 @@
 # Notes
 
 ## Open questions
-None.
+- Should an extra sweep that touches a forbidden zone be run with that part cut out? The ticket asks
+  for one sweep, and refuses a request that can't be carried out, so for now it's refused whole.
+- Should an extra sweep that doesn't fit before the survey hold up visits and ordinary scans? The
+  ticket puts it ahead of them, but rule 2 keeps it back until the survey has ended. For now they use
+  the time that's left, as they do when a due cell doesn't fit.
+- Is an extra sweep that's too long for the time between two surveys one that "can't be carried out"?
+  For now it's refused, unless there may still be time for it before the next survey.
 
 ## What must always hold
-1. The radar is never told to transmit in a forbidden direction, in a sector or in a survey, even
-   where the sweep or the zone wraps past north.
+1. The radar is never told to transmit in a forbidden direction, in a sector, a survey or an extra
+   sweep, even where the sweep or the zone wraps past north.
 2. A sector scan never makes the survey late: it's ordered only if its estimated time fits before then.
+   An extra sweep is a sector scan too.
 3. Surveys come on schedule, however many storms there are, and leave out nothing but forbidden sky
    and the sweeps that the control program gave up.
 4. When a cell splits, both parts inherit its last scan time.
@@ -18,9 +25,11 @@ None.
    a followed cell in view.
 9. A visit never makes a survey late or transmits in a forbidden direction.
 10. No split or merger loses a followed storm or puts off its due time.
+11. An extra sweep changes no cell's last scan time or due time.
+12. Once an extra sweep is finished or given up, it isn't ordered again without a new request.
 
 ## Other rules
-- An azimuth of exactly 360° in a report means north.
+- An azimuth of exactly 360° in a report or a request means north.
 - A zone is compared with where the antenna points, and doesn't include the beam's width.
 - The antenna turns without end, so it travels the short way round.
 - The clock may jump ahead by any amount. Earlier times are refused from then on.
@@ -58,8 +67,9 @@ None.
   again sets the new interval, and makes it due at the earlier of its due time and now plus that interval.
 - Following a cell gives the time, so earlier times are refused from then on.
 - Following or stopping an unknown cell is refused. Stopping one that isn't followed does nothing.
-- A new sector scan is a visit if some due cell is in view and its scan alone fits before the survey.
-  It's to the one with the earliest due time, then the lowest id.
+- A new sector scan is the extra sweep if a request is waiting and fits before the survey. Otherwise
+  it's a visit if some due cell is in view and its scan alone fits before the survey.
+  A visit is to the one with the earliest due time, then the lowest id.
 - A visit's sectors are formed from the due cells in view alone. Of those that fit and hold its cell,
   it takes the one that holds the most of them, then the quickest, with ties as for equal scores.
 - A sector holds the cells between its margins and within its tilts. A due cell that reaches into a
@@ -74,3 +84,15 @@ None.
 - Both parts of a split inherit the interval and due time. A merged cell gets the shorter interval and
   the earlier due time of the halves that were followed. A report changes neither, and removal ends both.
 - A scan under way is for the cells that it would count for if it ended now, in rising order of id.
+- A request has a start, a width and an elevation, in the ranges of a cell's start, width and top. The
+  elevation needn't be a tilt. It gives no time, so it doesn't move the clock.
+- An extra sweep runs clockwise from its start, at the speed of sector scans, with no margins. It
+  interrupts no scan, pays no heed to due times, and is for no cell, even one that it passes over.
+- A request is refused if any of its sweep is forbidden, even an edge. It's also refused if it's
+  estimated not to fit between two surveys that are on time, unless it could still fit before the next
+  survey, counting from the latest time given and with the antenna already at its start.
+- One request waits at a time, until it's first ordered, withdrawn or replaced by one that's accepted.
+  Withdrawing does nothing if none is waiting, and neither that nor a new request stops one under way.
+- A request that doesn't fit before the survey goes on waiting, and holds nothing up.
+- An extra sweep that isn't passed back is ordered again for as long as it fits before the survey. One
+  that's given up or dropped isn't made up.
