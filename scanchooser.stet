@@ -11,10 +11,12 @@ import ./src/cells {
 import ./src/choice { Opening, best_scan, earlier, ends_by, ends_in_time, no_cell_fits }
 import ./src/following { Following, is_kept_up, stricter }
 import ./src/physics { can_travel }
-import ./src/reports { Detection, Position, Refusal, checked_interval, is_as_reported }
+import ./src/reports {
+  Detection, Position, Refusal, Request, checked_interval, is_as_reported, is_as_requested,
+}
 import ./src/scans {
   Pattern, allowed_sweep_is_safe, is_allowed, is_missed_by, is_whole_sky, never_points_into,
-  plan_survey, sweeps_across,
+  plan_survey, sweeps_across, touches_a_zone,
 }
 import ./src/sectors { are_marked_for, is_in_view, is_scanned_by, whole_sky }
 import ./src/settings { BadSettings, Settings, is_sound }
@@ -47,6 +49,8 @@ pub type Chooser {
   // The azimuths of the latest scan's sector, margins included. A survey's are the full circle.
   azimuths: Arc = whole_sky.azimuths,
   is_surveying: Bool = false,
+  // The extra sweep that has been requested, until it's first ordered.
+  request: Sweep? = none,
   latest_time: Moment? = none,
   first_survey: ProofOnly<Moment>,
 }
@@ -58,6 +62,9 @@ pub type Chooser {
   claim every sweep in @survey { sweep.speed == @settings.survey.speed }
   claim every sweep in @survey { @settings.survey.tilts.has(sweep.elevation) }
   claim every sweep in @remaining { sweep.speed == pattern_of(@settings, @is_surveying).speed }
+  claim if @request is some(sweep) {
+    is_allowed(sweep, @settings.forbidden) and sweep.speed == @settings.sectors.pattern.speed
+  }
   claim if @is_surveying {
     not @remaining.is_empty() and @azimuths == whole_sky.azimuths
   }
@@ -128,6 +135,8 @@ pub type Chooser {
     merge_cells,
     remove_cell,
   ] { keeps_following(old @tracks, @tracks) }
+  // No sweep, and no report about cells, loses a request or brings one back.
+  claim every method except [request_sweep, withdraw_request] { @request == old @request }
 
 // A Moment stops this many microseconds either side of the clock's zero, which is 18,000 years.
 const end_of_time = 1 << 59
@@ -153,6 +162,8 @@ export fn Chooser.new(settings: Settings, first_survey: Moment) -> Chooser fails
   claim if succeeds {
     result.tracks.is_empty() and result.remaining.is_empty() and result.latest_time is none
   }
+
+  claim if succeeds { result.request is none }
 
   // Sound settings are accepted if there's something to survey, and that fits in its period.
   claim if plan_survey(settings.survey, settings.forbidden) returns sweeps {
@@ -656,6 +667,34 @@ export fn Chooser.following(self, id: CellId) -> Following? {
   claim if @tracks.has(id) { result == @tracks[id].following } else { result is none }
 
   @tracks.get(id)?.following
+}
+
+// Asks for one extra sweep, in place of any request that's waiting.
+export fn Chooser.request_sweep(edit self, request: Request) fails Refusal {
+  claim succeeds
+    == (request.checked(@settings.sectors.pattern.speed) is some(sweep)
+      and is_allowed(sweep, @settings.forbidden))
+  claim if fails { identical(self, old self) }
+  claim if succeeds { @request is some(sweep) and is_as_requested(sweep, request) }
+  claim identical(@tracks, old @tracks)
+
+  sweep = request.checked(@settings.sectors.pattern.speed) else fail :bad_angle
+  if touches_a_zone(sweep, @settings.forbidden) { fail :forbidden_direction }
+  @request = sweep
+}
+
+// Withdraws the request that's waiting, if there is one. An extra sweep that's under way goes on.
+export fn Chooser.withdraw_request(edit self) {
+  claim @request is none and identical(@tracks, old @tracks)
+
+  @request = none
+}
+
+// Returns whether an extra sweep has been requested, and is still to be ordered.
+export fn Chooser.is_request_waiting(self) -> Bool {
+  claim result == (@request is not none)
+
+  @request is not none
 }
 
 // Returns when the cell was last scanned, or none if there's no such cell.

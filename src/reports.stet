@@ -1,9 +1,9 @@
-// What the control program measures, and why a report may be refused.
+// What the control program measures or requests, and why a call may be refused.
 //
 // The numbers here have no ranges, since a number outside its type's range would stop the C++
 // program. One bad reading should only have its own call refused.
 
-import ./antenna { Pointing }
+import ./antenna { Pointing, Speed, Sweep }
 import ./cells { Cell, CellId }
 import ./following { Interval }
 import ./sky { Arc, Azimuth, Elevation, Width, full_turn }
@@ -23,6 +23,8 @@ pub type Refusal =
   | bad_time
   // The interval to follow a cell at isn't from 1 s to 1 hour.
   | bad_interval
+  // Some of the requested sweep is in a forbidden zone.
+  | forbidden_direction
 
 // Tests a reading of the clock. One that this refuses would stop any call that takes a Moment.
 export fn checked_time(micros: Int) -> Moment fails Refusal {
@@ -78,6 +80,31 @@ pub fn Detection.checked(self) -> Cell? {
 
   azimuths = Arc { start: try checked_azimuth(@start), width: try Width.of(@width) }
   Cell { id: @id, azimuths, top: try Elevation.of(@top), growth: @growth }
+}
+
+// Asks for an extra sweep. Its angles are in hundredths of a degree.
+pub data Request {
+  // The sweep runs clockwise from this azimuth, through `width`.
+  start: Int,
+  width: Int,
+  // It needn't be one of the tilts.
+  elevation: Int,
+}
+
+pub spec fn is_as_requested(sweep: Sweep, request: Request) -> Bool {
+  sweep.start().azimuth == request.start % 36_000
+    and sweep.azimuths.width == request.width
+    and sweep.elevation == request.elevation
+    and sweep.turn is :clockwise
+}
+
+pub fn Request.checked(self, speed: Speed) -> Sweep? {
+  claim (result is not none)
+    == (0 <= @start <= 36_000 and 0 <= @width <= 36_000 and -9_000 <= @elevation <= 9_000)
+  claim if result is some(sweep) { is_as_requested(sweep, self) and sweep.speed == speed }
+
+  azimuths = Arc { start: try checked_azimuth(@start), width: try Width.of(@width) }
+  Sweep { azimuths, elevation: try Elevation.of(@elevation), turn: :clockwise, speed }
 }
 
 // A reading just short of north may have been rounded up to 360°.

@@ -18,6 +18,16 @@ pub spec fn is_allowed(sweep: Sweep, zones: [Zone]) -> Bool {
   }
 }
 
+// Returns whether any of the sweep is in a zone, even if it's only an edge.
+pub fn touches_a_zone(sweep: Sweep, zones: [Zone]) -> Bool {
+  claim result == not is_allowed(sweep, zones)
+
+  zones.any(
+    zone => zone.lowest <= sweep.elevation <= zone.highest
+      and zone.azimuths.overlaps(sweep.azimuths)
+  )
+}
+
 // Follows the beam along a sweep, as the control program would drive it. This doesn't use `covers`,
 // so that it can't share a mistake with it.
 pub spec fn never_points_into(zones: [Zone], sweep: Sweep) -> Bool {

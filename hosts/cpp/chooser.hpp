@@ -22,6 +22,7 @@ using Moment = scanchooser_Moment;
 using Order = scanchooser_Order;
 using Pointing = scanchooser_Pointing;
 using Position = scanchooser_Position;
+using Request = scanchooser_Request;
 using Settings = scanchooser_Settings;
 using Sweep = scanchooser_Sweep;
 
@@ -42,6 +43,7 @@ struct Refused : std::runtime_error {
       case scanchooser_Refusal_id_in_use: return "two cells would have the same id";
       case scanchooser_Refusal_bad_time: return "the time is out of range, so it may not be in microseconds";
       case scanchooser_Refusal_bad_interval: return "the interval isn't from 1 s to 1 hour";
+      case scanchooser_Refusal_forbidden_direction: return "some of the requested sweep is in a forbidden zone";
     }
     return "the call was refused";
   }
@@ -121,6 +123,12 @@ class Chooser {
     auto found = scanchooser_Chooser_following(&handle_, id);
     return found.is_some ? std::optional(found.value) : std::nullopt;
   }
+
+  void request_sweep(const Request &request) { check(scanchooser_Chooser_request_sweep(&handle_, &request)); }
+
+  void withdraw_request() { scanchooser_Chooser_withdraw_request(&handle_); }
+
+  bool is_request_waiting() const { return scanchooser_Chooser_is_request_waiting(&handle_); }
 
   std::optional<Moment> last_scan(CellId id) const {
     auto time = scanchooser_Chooser_last_scan(&handle_, id);

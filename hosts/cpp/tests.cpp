@@ -235,6 +235,23 @@ static void a_cell_is_followed_until_it_is_stopped() {
   EXPECT(!chooser.following(1));
 }
 
+constexpr radar::Request gauges = {.start = 100'00, .width = 20'00, .elevation = 3'00};
+
+static void a_request_waits_until_it_is_withdrawn() {
+  radar::Chooser chooser(site_settings(), 300 * second);
+  EXPECT(!chooser.is_request_waiting());
+  chooser.request_sweep(gauges);
+
+  for (int64_t angle : {INT64_MIN, INT64_MAX}) {
+    EXPECT(is_refused(scanchooser_Refusal_bad_angle, [&] { chooser.request_sweep({angle, angle, angle}); }));
+  }
+  EXPECT(is_refused(scanchooser_Refusal_forbidden_direction, [&] { chooser.request_sweep({0, 360'00, 3'00}); }));
+  EXPECT(chooser.is_request_waiting());
+
+  chooser.withdraw_request();
+  EXPECT(!chooser.is_request_waiting());
+}
+
 // Overwrites one byte of the value, half of the time.
 static auto damaged(auto value) {
   static std::mt19937 random;
@@ -245,14 +262,14 @@ static auto damaged(auto value) {
 
 // Whatever a call is given, it either works, or is refused and leaves the survey to carry on.
 static void no_argument_ends_the_process() {
-  for (int trial = 0; trial < 9000; trial++) {
+  for (int trial = 0; trial < 10'000; trial++) {
     radar::Chooser chooser(site_settings(), 0);
     radar::Detection one = storm(1, 90'00), other = storm(2, 110'00);
     chooser.report_cell(0, one);
     chooser.report_cell(0, other);
     radar::Sweep sweep = chooser.next_order(0, east).survey;
     try {
-      switch (trial % 9) {
+      switch (trial % 10) {
         case 0: chooser.next_order(damaged(second), damaged(east)); break;
         case 1: chooser.finish_sweep(damaged(second), damaged(sweep)); break;
         case 2: chooser.report_cell(damaged(second), damaged(one)); break;
@@ -262,9 +279,11 @@ static void no_argument_ends_the_process() {
         case 6: chooser.give_up_sweep(damaged(second), damaged(sweep)); break;
         case 7: chooser.follow_cell(damaged(second), damaged(one.id), damaged(second)); break;
         case 8: chooser.stop_following(damaged(one.id)); break;
+        case 9: chooser.request_sweep(damaged(gauges)); break;
       }
     } catch (const radar::Refused &) {
       EXPECT(chooser.last_scan(1) == 0 && chooser.last_scan(2) == 0 && !chooser.following(1));
+      EXPECT(!chooser.is_request_waiting());
       chooser.finish_sweep(0, sweep);
     }
   }
@@ -305,5 +324,6 @@ int main() {
   giving_up_is_refused_just_as_finishing_is();
   a_scan_says_which_cells_it_is_for();
   a_cell_is_followed_until_it_is_stopped();
+  a_request_waits_until_it_is_withdrawn();
   bad_settings_throw();
 }
