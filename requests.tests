@@ -2,8 +2,12 @@
 
 import ./scanchooser { Chooser }
 import ./site { at, demo_site }
-import ./src/reports { Detection, Request }
+import ./src/antenna { Sweep }
+import ./src/reports { Detection, Position, Request }
 import ./src/settings { Settings }
+import ./src/sky { Arc }
+
+const parked = Position { azimuth: 0, elevation: 0 }
 
 const cell_1 = Detection { id: 1, start: 6000, width: 1000, top: 100, growth: 25 }
 const cell_2 = Detection { id: 2, start: 12_000, width: 1000, top: 100, growth: 0 }
@@ -64,4 +68,181 @@ test "a request that touches a zone is refused, and one that just misses it isn'
   expect not chooser.is_request_waiting()
   chooser.request_sweep(missing)
   expect chooser.is_request_waiting()
+}
+
+const over_gauges = Sweep {
+  azimuths: Arc { start: 10_000, width: 2000 },
+  elevation: 300,
+  turn: :clockwise,
+  speed: 1600,
+}
+
+// The first sweeps of the scans of cells 1 and 2.
+const over_cell_1 = Sweep {
+  ..over_gauges,
+  azimuths: Arc { start: 5800, width: 1400 },
+  elevation: 50,
+}
+
+const over_cell_2 = Sweep { ..over_cell_1, azimuths: Arc { start: 11_800, width: 1400 } }
+
+fn Chooser.order(edit self, now: Duration, antenna: Position = parked) -> Sweep {
+  :sector(sweep) = @next_order(at(now), antenna) else panic("no sector was ordered")
+  sweep
+}
+
+test "the calibration circle comes first, is for no cell, and is run once" {
+  var chooser = with_two_cells()
+  chooser.request_sweep(calibration)
+  circle = chooser.order(0s)
+  expect circle
+    == Sweep { ..over_gauges, azimuths: Arc { start: 0, width: 36_000 }, elevation: 9000 }
+  expect not chooser.is_request_waiting() and chooser.cells_in_scan().is_empty()
+
+  chooser.finish_sweep(at(30s), circle)
+  expect chooser.finish_sweep(at(30s), circle) fails :not_ordered
+  expect chooser.order(30s) == over_cell_1
+}
+
+test "an extra sweep doesn't count for a cell that it passes over" {
+  var chooser = with_two_cells()
+  chooser.report_cell(at(0s), Detection { ..cell_1, top: 50 })
+
+  // Nor does it if the scan before it was for that cell.
+  if each(false, true) {
+    expect chooser.order(0s) == over_cell_1
+    chooser.finish_sweep(at(0s), over_cell_1)
+  }
+
+  chooser.request_sweep(Request { start: 5000, width: 3000, elevation: 50 })
+  sweep = chooser.order(0s)
+  expect sweep == Sweep { ..over_cell_1, azimuths: Arc { start: 5000, width: 3000 } }
+  expect chooser.cells_in_scan().is_empty()
+  chooser.finish_sweep(at(7s), sweep)
+  expect chooser.last_scan(1) == at(0s)
+}
+
+test "a request waits for the scan that's under way, which still counts" {
+  var chooser = with_two_cells()
+  expect chooser.order(0s) == over_cell_1
+  chooser.request_sweep(gauges)
+  chooser.finish_sweep(at(6s), over_cell_1)
+
+  back = Sweep { ..over_cell_1, elevation: 150, turn: :anticlockwise }
+  expect chooser.order(6s) == back and chooser.is_request_waiting()
+  chooser.finish_sweep(at(9s), back)
+  expect chooser.last_scan(1) == at(9s)
+  expect chooser.order(9s) == over_gauges
+}
+
+test "an extra sweep comes before a visit, and runs clockwise wherever the antenna is" {
+  var chooser = with_two_cells()
+  chooser.follow_cell(at(0s), 2, 60s.micros())
+  chooser.request_sweep(gauges)
+  expect chooser.order(0s, Position { ..parked, azimuth: 12_500 }) == over_gauges
+  expect chooser.following(2)?.due == at(0s)
+
+  chooser.finish_sweep(at(8s), over_gauges)
+  expect chooser.order(8s) == over_cell_2 and chooser.following(2)?.due == at(68s)
+}
+
+test "an extra sweep may run past a due time, where an ordinary scan may not" {
+  var chooser = with_two_cells()
+  chooser.follow_cell(at(0s), 2, 60s.micros())
+  for time in [8s, 11s] { chooser.finish_sweep(at(time), chooser.order(time)) }
+  expect chooser.next_order(at(67s), parked) == :wait(at(68s))
+  chooser.request_sweep(gauges)
+  expect chooser.order(67s) == over_gauges and chooser.following(2)?.due == at(68s)
+}
+
+test "a new request replaces the one that's waiting, and a withdrawal leaves neither" {
+  var chooser = with_two_cells()
+  chooser.request_sweep(gauges)
+  chooser.request_sweep(Request { start: 24_000, width: 1000, elevation: 700 })
+  if each(true, false) {
+    sweep = chooser.order(0s)
+    expect sweep
+      == Sweep { ..over_gauges, azimuths: Arc { start: 24_000, width: 1000 }, elevation: 700 }
+    chooser.finish_sweep(at(8s), sweep)
+    expect chooser.order(8s) == over_cell_1
+  } else {
+    for _ in 0..2 { chooser.withdraw_request() }
+    expect not chooser.is_request_waiting() and chooser.order(0s) == over_cell_1
+  }
+}
+
+test "an extra sweep is ordered again until it's given up, and then only if it's requested again" {
+  var chooser = with_two_cells()
+  chooser.request_sweep(gauges)
+  expect chooser.order(0s) == over_gauges
+  if each(false, true) { chooser.withdraw_request() }
+  expect chooser.order(2s) == over_gauges
+
+  is_requested_again = each(false, true)
+  if is_requested_again { chooser.request_sweep(gauges) }
+  chooser.give_up_sweep(at(4s), over_gauges)
+  expect chooser.order(4s) == if is_requested_again { over_gauges } else { over_cell_1 }
+}
+
+test "a new request doesn't replace an extra sweep that's under way" {
+  var chooser = with_two_cells()
+  chooser.request_sweep(gauges)
+  expect chooser.order(0s) == over_gauges
+  chooser.request_sweep(calibration)
+  expect chooser.order(2s) == over_gauges and chooser.is_request_waiting()
+  chooser.finish_sweep(at(8s), over_gauges)
+  expect chooser.order(8s).elevation == 9000
+}
+
+test "a request that's refused leaves the one that's waiting" {
+  var chooser = with_two_cells()
+  chooser.request_sweep(gauges)
+  most = Int.max_value()
+  for bad in [
+    Request { ..gauges, start: 36_001 },
+    Request { ..gauges, width: -1 },
+    Request { ..gauges, elevation: 9001 },
+    Request { start: most, width: most, elevation: most },
+  ] {
+    expect chooser.request_sweep(bad) fails :bad_angle
+  }
+
+  expect chooser.request_sweep(Request { ..gauges, start: 0 }) fails :forbidden_direction
+  expect chooser.order(0s) == over_gauges
+}
+
+// Reports a survey's seven sweeps 15 s apart, from 300 s to 405 s.
+fn Chooser.run_survey(edit self) {
+  for index in 0..7 {
+    now = at(300s + index * 15s)
+    :survey(sweep) = @next_order(now, parked) else panic("no survey was ordered")
+    @finish_sweep(now + 15s, sweep)
+  }
+}
+
+test "a request that doesn't fit holds nothing up, and is run after the survey" {
+  var chooser = with_two_cells()
+  is_following = each(false, true)
+  if is_following { chooser.follow_cell(at(0s), 2, 60s.micros()) }
+  chooser.request_sweep(calibration)
+  expect chooser.order(270s) == if is_following { over_cell_2 } else { over_cell_1 }
+  expect chooser.next_order(at(290s), parked) is :wait(_)
+
+  chooser.run_survey()
+  expect chooser.is_request_waiting()
+  circle = chooser.order(405s)
+  expect circle.elevation == 9000
+  chooser.finish_sweep(at(440s), circle)
+  expect chooser.last_scan(each(u64(1), 2)) == at(405s)
+}
+
+test "an extra sweep that falls behind is dropped for the survey, and isn't made up" {
+  var chooser = with_two_cells()
+  chooser.request_sweep(gauges)
+  expect chooser.order(280s) == over_gauges
+  expect chooser.next_order(at(290s), parked) is :wait(_)
+  expect chooser.finish_sweep(at(290s), over_gauges) fails :not_ordered
+
+  chooser.run_survey()
+  expect not chooser.is_request_waiting() and chooser.order(405s) == over_cell_1
 }

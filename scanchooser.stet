@@ -6,7 +6,7 @@ must not panic
 import ./src/antenna { Pointing, Sweep }
 import ./src/cells {
   CellId, Track, Tracks, keeps_cells, keeps_following, keeps_others, keeps_scan_times,
-  only_following_differs,
+  mark_no_targets, only_following_differs,
 }
 import ./src/choice { Opening, best_scan, earlier, ends_by, ends_in_time, no_cell_fits }
 import ./src/following { Following, is_kept_up, stricter }
@@ -30,8 +30,8 @@ pub type Order =
   | sector(Sweep)
   // The same, for a sweep of a survey.
   | survey(Sweep)
-  // Keep the transmitter off, and ask again at this time, or sooner if the cells change or
-  // you change which are followed.
+  // Keep the transmitter off, and ask again at this time, or sooner if the cells change, you
+  // change which are followed, or you request an extra sweep.
   | wait(Moment)
 
 pub type Chooser {
@@ -49,6 +49,8 @@ pub type Chooser {
   // The azimuths of the latest scan's sector, margins included. A survey's are the full circle.
   azimuths: Arc = whole_sky.azimuths,
   is_surveying: Bool = false,
+  // Whether the latest scan is an extra sweep.
+  is_extra: ProofOnly<Bool> = proof_only(false),
   // The extra sweep that has been requested, until it's first ordered.
   request: Sweep? = none,
   latest_time: Moment? = none,
@@ -70,8 +72,12 @@ pub type Chooser {
   }
   // **Surveys.** A sweep only leaves one by being reported.
   claim if @is_surveying { @reported + @remaining == @survey }
-  // The scan that's under way sweeps all that's allowed of its azimuths.
-  claim if not @remaining.is_empty() {
+  // The scan that's under way sweeps all that's allowed of its azimuths. An extra sweep needn't do
+  // so at the lowest tilt, but it has no targets, and nothing is left of it once it's reported.
+  claim if @is_extra {
+    not @is_surveying and @remaining.size <= 1 and every _, track in @tracks { not track.is_target }
+  }
+  claim if not @remaining.is_empty() and not @is_extra {
     lowest = pattern_of(@settings, @is_surveying).tilts[0]
     sweeps_across(@reported + @remaining, @azimuths, lowest, @settings.forbidden)
   }
@@ -113,6 +119,7 @@ pub type Chooser {
       and @azimuths == old @azimuths
       and @is_surveying == old @is_surveying
   }
+  claim every method except [next_order] { @is_extra == old @is_extra }
   // Only a report about cells adds one, removes one, or changes its angles or growth.
   claim every method except [report_cell, split_cell, merge_cells, remove_cell] {
     keeps_cells(old @tracks, @tracks)
@@ -136,7 +143,9 @@ pub type Chooser {
     remove_cell,
   ] { keeps_following(old @tracks, @tracks) }
   // No sweep, and no report about cells, loses a request or brings one back.
-  claim every method except [request_sweep, withdraw_request] { @request == old @request }
+  claim every method except [next_order, request_sweep, withdraw_request] {
+    @request == old @request
+  }
 
 // A Moment stops this many microseconds either side of the clock's zero, which is 18,000 years.
 const end_of_time = 1 << 59
@@ -151,6 +160,10 @@ spec fn pattern_of(settings: Settings, is_survey: Bool) -> Pattern {
   if is_survey { settings.survey } else { settings.sectors.pattern }
 }
 
+spec fn request_fits(request: Sweep?, opening: Opening, settings: Settings) -> Bool {
+  request is some(sweep) and ends_in_time(opening, [sweep], settings.antenna)
+}
+
 // Makes a chooser whose surveys are due at `first_survey`, and once in each period from then on.
 export fn Chooser.new(settings: Settings, first_survey: Moment) -> Chooser fails BadSettings {
   claim if succeeds {
@@ -163,7 +176,7 @@ export fn Chooser.new(settings: Settings, first_survey: Moment) -> Chooser fails
     result.tracks.is_empty() and result.remaining.is_empty() and result.latest_time is none
   }
 
-  claim if succeeds { result.request is none }
+  claim if succeeds { result.request is none and not result.is_extra }
 
   // Sound settings are accepted if there's something to survey, and that fits in its period.
   claim if plan_survey(settings.survey, settings.forbidden) returns sweeps {
@@ -224,6 +237,7 @@ export fn Chooser.next_order(edit self, now: Moment, antenna: Position) -> Order
       result is :sector(_)
         and @remaining == old @remaining
         and @azimuths == old @azimuths
+        and @is_extra == old @is_extra
         and identical(@tracks, old @tracks)
     }
   }
@@ -267,10 +281,11 @@ export fn Chooser.next_order(edit self, now: Moment, antenna: Position) -> Order
 
   claim if old @is_surveying { identical(@tracks, old @tracks) }
 
-  // A new sector scan's are the cells in view that its sector holds, and there's at least one.
+  // A visit's or an ordinary scan's are the cells in view that its sector holds, and there's at
+  // least one.
   claim if succeeds and result is :sector(_) and antenna.checked() is some(from) {
     opening = Opening { now, from, survey_due: @survey_due, to: @survey[0].start() }
-    if not ends_in_time(opening, old @remaining, @settings.antenna) {
+    if (old self).is_free_for_cells(opening) {
       next_due = next_due_time(old @tracks, now, @settings)
       (best_visit(old @tracks, opening, @settings)?.scan
             else best_scan(old @tracks, opening, @settings, next_due))
@@ -286,10 +301,27 @@ export fn Chooser.next_order(edit self, now: Moment, antenna: Position) -> Order
     prove every id, track in old @tracks { @tracks.has(id) and @tracks[id].cell == track.cell }
   }
 
+  // **Extra sweeps.** A request that fits comes before any other new sector scan, and is used up as
+  // it's ordered. Until then it goes on waiting, and no extra sweep begins.
+  claim if succeeds and antenna.checked() is some(from) {
+    opening = Opening { now, from, survey_due: @survey_due, to: @survey[0].start() }
+    is_new = not ends_in_time(opening, old @remaining, @settings.antenna)
+    if result is not :survey(_) and is_new and request_fits(old @request, opening, @settings) {
+      result is :sector(sweep) and sweep == old @request and @is_extra and @request is none
+    } else {
+      @request == old @request
+        and if @is_extra and result is not :wait(_) {
+          old @is_extra and @remaining == old @remaining
+        }
+    }
+  }
+
+  claim if @is_extra { keeps_following(old @tracks, @tracks) }
+
   // **Visits.** If a due cell could be visited, the radar doesn't wait or begin an ordinary scan.
   claim if succeeds and result is not :survey(_) and antenna.checked() is some(from) {
     opening = Opening { now, from, survey_due: @survey_due, to: @survey[0].start() }
-    if not ends_in_time(opening, old @remaining, @settings.antenna) {
+    if (old self).is_free_for_cells(opening) {
       if best_visit(old @tracks, opening, @settings) is some(visit) {
         result is :sector(_)
           and @remaining == visit.scan.sweeps
@@ -304,8 +336,8 @@ export fn Chooser.next_order(edit self, now: Moment, antenna: Position) -> Order
   // No ordinary scan begins if it's estimated to run past the due time of a followed cell in view.
   claim if succeeds and result is :sector(_) and antenna.checked() is some(from) {
     opening = Opening { now, from, survey_due: @survey_due, to: @survey[0].start() }
-    is_new = not ends_in_time(opening, old @remaining, @settings.antenna)
-    if is_new and best_visit(old @tracks, opening, @settings) is none {
+    if (old self).is_free_for_cells(opening)
+        and best_visit(old @tracks, opening, @settings) is none {
       every _, track in old @tracks {
         if is_due_later_in_view(track, now, @settings) {
           ends_by(track.following?.due, opening, @remaining, @settings.antenna)
@@ -339,7 +371,7 @@ export fn Chooser.next_order(edit self, now: Moment, antenna: Position) -> Order
   if now >= departure {
     whole_sky.mark_targets(edit @tracks, @settings.survey.tilts, @settings.forbidden)
     (@remaining, @azimuths) = (@survey, whole_sky.azimuths)
-    (@reported, @has_gap) = (proof_only([]), proof_only(false))
+    (@reported, @has_gap, @is_extra) = (proof_only([]), proof_only(false), proof_only(false))
     @is_surveying = true
     return :survey(@remaining[0])
   }
@@ -347,6 +379,14 @@ export fn Chooser.next_order(edit self, now: Moment, antenna: Position) -> Order
   // A scan that's under way is fitted again before each sweep, in case the antenna has been slow.
   opening = Opening { now, from, survey_due: @survey_due, to: @survey[0].start() }
   if opening.fit(@remaining, @settings.antenna) is not none { return :sector(@remaining[0]) }
+
+  // A request that doesn't fit waits until after the survey, and holds nothing up.
+  if @request is some(sweep) and opening.fit([sweep], @settings.antenna) is not none {
+    mark_no_targets(edit @tracks)
+    (@remaining, @azimuths, @request) = ([sweep], sweep.azimuths, none)
+    (@reported, @has_gap, @is_extra) = (proof_only([]), proof_only(false), proof_only(true))
+    return :sector(@remaining[0])
+  }
 
   @remaining.clear()
   scan = if best_visit(@tracks, opening, @settings) is some(visit) {
@@ -359,8 +399,14 @@ export fn Chooser.next_order(edit self, now: Moment, antenna: Position) -> Order
 
   scan.sector.mark_targets(edit @tracks, @settings.sectors.pattern.tilts, @settings.forbidden)
   (@remaining, @azimuths) = (scan.sweeps, scan.sector.azimuths)
-  (@reported, @has_gap) = (proof_only([]), proof_only(false))
+  (@reported, @has_gap, @is_extra) = (proof_only([]), proof_only(false), proof_only(false))
   :sector(@remaining[0])
+}
+
+// Whether there's neither a scan to go on with nor an extra sweep to begin, which would come first.
+spec fn Chooser.is_free_for_cells(self, opening: Opening) -> Bool {
+  not ends_in_time(opening, @remaining, @settings.antenna)
+    and not request_fits(@request, opening, @settings)
 }
 
 // Reports that the sweep that was ordered has been run to its end. If it was the last of its scan,
@@ -397,8 +443,8 @@ export fn Chooser.finish_sweep(edit self, now: Moment, sweep: Sweep) fails Refus
 
   claim if not @remaining.is_empty() { identical(@tracks, old @tracks) }
 
-  // A scan with a sweep given up counts for no cell.
-  claim if @has_gap { keeps_scan_times(old @tracks, @tracks) }
+  // A scan with a sweep given up counts for no cell, and nor does an extra sweep.
+  claim if @has_gap or @is_extra { keeps_scan_times(old @tracks, @tracks) }
 
   // No cell counts as scanned unless finished sweeps passed over it, as it was when they began.
   claim if succeeds { @reported == old @reported + [sweep] }
@@ -669,7 +715,8 @@ export fn Chooser.following(self, id: CellId) -> Following? {
   @tracks.get(id)?.following
 }
 
-// Asks for one extra sweep, in place of any request that's waiting.
+// Asks for one extra sweep, in place of any request that's waiting. It's ordered as a sector scan
+// for no cell, ahead of any other, once the scan under way has ended and it fits before the survey.
 export fn Chooser.request_sweep(edit self, request: Request) fails Refusal {
   claim succeeds
     == (request.checked(@settings.sectors.pattern.speed) is some(sweep)
@@ -717,7 +764,7 @@ export fn Chooser.cells_in_scan(self) -> List<CellId> {
   }
 
   claim every i in 1..result.size { result[i - 1] < result[i] }
-  claim if @has_gap { result.is_empty() }
+  claim if @has_gap or @is_extra { result.is_empty() }
 
   if @remaining.is_empty() { return [] }
   @tracks.keys().filter(id => @tracks[id].is_counted_in(@azimuths)).sorted()

@@ -35,6 +35,18 @@ pub fn Track.is_counted_in(self, azimuths: Arc) -> Bool {
 
 pub type Tracks = Map<CellId, Track>
 
+// Notes that a scan is beginning which will count for no cell.
+pub fn mark_no_targets(edit tracks: Tracks) {
+  claim keeps_cells(old tracks, tracks) and keeps_scan_times(old tracks, tracks)
+  claim keeps_following(old tracks, tracks)
+  claim every _, track in tracks { not track.is_target and track.origins == [track.cell] }
+
+  for _, edit track in tracks {
+    track.is_target = false
+    track.origins = proof_only([track.cell])
+  }
+}
+
 pub spec fn keeps_others(before: Tracks, after: Tracks, changed: [CellId]) -> Bool {
   every id: CellId { changed.has(id) or identical(after.get(id), before.get(id)) }
 }

@@ -252,6 +252,20 @@ static void a_request_waits_until_it_is_withdrawn() {
   EXPECT(!chooser.is_request_waiting());
 }
 
+static void the_calibration_circle_is_run_once() {
+  radar::Chooser chooser(site_settings(), 300 * second);
+  chooser.report_cell(0, low_storm);
+  chooser.request_sweep({.start = 360'00, .width = 360'00, .elevation = 90'00});
+
+  auto order = chooser.next_order(0, {0, 0});
+  EXPECT(order.kind == scanchooser_Order_sector && order.sector.elevation == 90'00);
+  EXPECT(radar::start_of(order.sector).azimuth == 0 && order.sector.azimuths.width == 360'00);
+  EXPECT(!chooser.is_request_waiting() && chooser.cells_in_scan().empty());
+
+  chooser.finish_sweep(30 * second, order.sector);
+  EXPECT(chooser.last_scan(1) == 0 && chooser.next_order(30 * second, {0, 0}).sector.elevation == 50);
+}
+
 // Overwrites one byte of the value, half of the time.
 static auto damaged(auto value) {
   static std::mt19937 random;
@@ -325,5 +339,6 @@ int main() {
   a_scan_says_which_cells_it_is_for();
   a_cell_is_followed_until_it_is_stopped();
   a_request_waits_until_it_is_withdrawn();
+  the_calibration_circle_is_run_once();
   bad_settings_throw();
 }
