@@ -246,3 +246,50 @@ test "an extra sweep that falls behind is dropped for the survey, and isn't made
   chooser.run_survey()
   expect not chooser.is_request_waiting() and chooser.order(405s) == over_cell_1
 }
+
+// Its sector scans turn at 1° a second, so a circle takes longer than the survey's period.
+fn slow_site() -> Settings {
+  var settings = demo_site
+  settings.sectors.pattern.speed = 100
+  settings
+}
+
+test "a request that can never fit is refused, and leaves the one that's waiting" {
+  var chooser = with_two_cells(slow_site())
+  chooser.request_sweep(gauges)
+  expect chooser.request_sweep(calibration) fails :sweep_too_long
+  expect chooser.order(0s) == Sweep { ..over_gauges, speed: 100 }
+}
+
+test "a request that's longer than the period is run if the first survey leaves time for it" {
+  var chooser = Chooser.new(slow_site(), at(1h))
+  if each(false, true) { chooser.report_cell(at(0s), cell_1) }
+  chooser.request_sweep(calibration)
+  expect chooser.order(0s).azimuths.width == 36_000
+}
+
+test "the widest request that's accepted only just fits after a survey that's on time" {
+  settings = slow_site()
+  var chooser = Chooser.new(settings, at(0s))
+  :survey(first) = chooser.next_order(at(-500ms), parked) else panic("no survey was ordered")
+
+  // Each request that's accepted replaces a narrower one.
+  for width in 20_000..=26_000 {
+    _ = chooser.request_sweep(Request { ..calibration, width }) catch :sweep_too_long { break }
+  }
+
+  // The antenna has settled at the survey's start just as it's due.
+  var now = at(-500ms), pointing = first.start()
+  for _ in 0..7 {
+    :survey(sweep) = chooser.next_order(now, parked) else panic("no survey was ordered")
+    now += settings.antenna.sweep_time(pointing, sweep)
+    pointing = sweep.end()
+    chooser.finish_sweep(now, sweep)
+  }
+
+  // One more step of width would take about 10 ms.
+  (delay, fits) = each((0s, true), (11ms, false))
+  antenna = Position { azimuth: pointing.azimuth, elevation: pointing.elevation }
+  expect chooser.is_request_waiting()
+  expect (chooser.next_order(now + delay, antenna) is :sector(_)) == fits
+}

@@ -720,14 +720,28 @@ export fn Chooser.following(self, id: CellId) -> Following? {
 export fn Chooser.request_sweep(edit self, request: Request) fails Refusal {
   claim succeeds
     == (request.checked(@settings.sectors.pattern.speed) is some(sweep)
-      and is_allowed(sweep, @settings.forbidden))
+      and is_allowed(sweep, @settings.forbidden)
+      and (old self).has_time_for(sweep))
   claim if fails { identical(self, old self) }
   claim if succeeds { @request is some(sweep) and is_as_requested(sweep, request) }
   claim identical(@tracks, old @tracks)
 
   sweep = request.checked(@settings.sectors.pattern.speed) else fail :bad_angle
   if touches_a_zone(sweep, @settings.forbidden) { fail :forbidden_direction }
+  if not @has_time_for(sweep) { fail :sweep_too_long }
   @request = sweep
+}
+
+// Returns whether an extra sweep fits between two surveys that are on time, or might still fit
+// before the next one. The first survey can be more than a period away.
+fn Chooser.has_time_for(self, sweep: Sweep) -> Bool {
+  // Starting from the sweep's own end counts the travel on to the survey.
+  round_trip = @settings.antenna.scan_time(sweep.end(), @survey + [sweep])
+  if round_trip < @settings.survey_period { return true }
+
+  now = @latest_time else return true
+  opening = Opening { now, from: sweep.start(), survey_due: @survey_due, to: @survey[0].start() }
+  not @is_surveying and opening.fit([sweep], @settings.antenna) is not none
 }
 
 // Withdraws the request that's waiting, if there is one. An extra sweep that's under way goes on.

@@ -44,6 +44,7 @@ struct Refused : std::runtime_error {
       case scanchooser_Refusal_bad_time: return "the time is out of range, so it may not be in microseconds";
       case scanchooser_Refusal_bad_interval: return "the interval isn't from 1 s to 1 hour";
       case scanchooser_Refusal_forbidden_direction: return "some of the requested sweep is in a forbidden zone";
+      case scanchooser_Refusal_sweep_too_long: return "the requested sweep is too long to fit between surveys";
     }
     return "the call was refused";
   }

@@ -266,6 +266,14 @@ static void the_calibration_circle_is_run_once() {
   EXPECT(chooser.last_scan(1) == 0 && chooser.next_order(30 * second, {0, 0}).sector.elevation == 50);
 }
 
+static void a_sweep_that_never_fits_is_refused() {
+  auto settings = site_settings();
+  settings.sectors.pattern.speed = 1'00;
+  radar::Chooser chooser(settings, 300 * second);
+  chooser.report_cell(0, low_storm);
+  EXPECT(is_refused(scanchooser_Refusal_sweep_too_long, [&] { chooser.request_sweep({0, 360'00, 90'00}); }));
+}
+
 // Overwrites one byte of the value, half of the time.
 static auto damaged(auto value) {
   static std::mt19937 random;
@@ -340,5 +348,6 @@ int main() {
   a_cell_is_followed_until_it_is_stopped();
   a_request_waits_until_it_is_withdrawn();
   the_calibration_circle_is_run_once();
+  a_sweep_that_never_fits_is_refused();
   bad_settings_throw();
 }
