@@ -4,7 +4,7 @@ import ./scanchooser { Chooser }
 import ./site { at, site }
 import ./src/antenna { Antenna, Axis, Pointing, Sweep }
 import ./src/following { Following }
-import ./src/reports { Detection, Position }
+import ./src/reports { Detection, Position, Request }
 import ./src/scans { Pattern }
 import ./src/settings { Settings }
 import ./src/sky { Arc, Zone, full_turn }
@@ -17,6 +17,8 @@ data Storm { place: Place, width: Sixth, top: Sixth, growth: Sixth }
 
 // It stays under the top tilt, so there's always something to survey.
 data Obstacle { place: Place, width: Place, is_tall: Bool }
+
+data Errand { place: Place, width: Place, height: Sixth }
 
 // Either motor may be the slower one, and either may spend most of a move on its ramps.
 data Pedestal { speeds: [Sixth; 2], accelerations: [Sixth; 2], settling: Sixth }
@@ -33,6 +35,8 @@ type Event =
   // The second number picks the interval.
   | is_followed(Sixth, Sixth)
   | is_let_go(Sixth)
+  | requests(Errand)
+  | withdraws
   // The sweep takes its time, but isn't reported.
   | sweep_lost
   // The antenna gets to the sweep's start, and the control program gives it up.
@@ -42,6 +46,9 @@ type Event =
 
 const stalls = [1us, 2s, 20s, 2m, 5m, 17m]
 const intervals = [1s, 10s, 30s, 1m, 5m, 1h]
+
+// Half of these are tilts.
+const heights = [50, 300, 550, -100, 175, 2000]
 
 fn Pedestal.antenna(self) -> Antenna {
   Antenna {
@@ -73,6 +80,18 @@ fn is_within(arc: Arc, azimuth: Int) -> Bool {
 fn is_blocked(zones: [Zone], azimuth: Int, tilt: Int) -> Bool {
   zones.any(zone => zone.lowest <= tilt <= zone.highest and is_within(zone.azimuths, azimuth))
 }
+
+// Two arcs overlap only if one of them has the other's start.
+fn is_clear(zones: [Zone], sweep: Sweep) -> Bool {
+  not is_blocked(zones, sweep.azimuths.start, sweep.elevation)
+    and not zones.any(
+      zone => zone.lowest <= sweep.elevation <= zone.highest
+        and is_within(sweep.azimuths, zone.azimuths.start)
+    )
+}
+
+// Only an extra sweep starts on the grid. Any other sector starts at a margin, or just past a zone.
+fn is_extra(sweep: Sweep) -> Bool { sweep.azimuths.start % 1000 == 0 }
 
 // Returns the directions through a cell that may be swept, at every 5° and at each tilt.
 fn open_directions(cell: Detection, settings: Settings) -> List<(Int, Int)> {
@@ -124,6 +143,10 @@ type Radar {
   // Whether the next survey may be late, after a stall or a survey that lost sweeps dragged out.
   is_behind: Bool = false,
   sector_visits: Set<u64> = Set(),
+  request: Sweep? = none,
+  // The last order, if it was an extra sweep and wasn't reported.
+  lost_extra: Sweep? = none,
+  extra_sweeps: Int = 0,
 }
 
 fn Radar.new(storms: [Storm], obstacles: [Obstacle], antenna: Antenna) -> Radar {
@@ -144,7 +167,7 @@ fn Radar.obey(edit self, event: Event = :calm) {
   @turn += 1
   position = Position { azimuth: @pointing.azimuth, elevation: @pointing.elevation }
   order = @chooser.next_order(@now, position)
-  if order is :sector(_) { @note_visited_cells() }
+  lost_extra = @lost_extra.take()
   match order {
     :wait(until) => {
       expect @now < until < @survey_due and not @is_surveying
@@ -153,7 +176,13 @@ fn Radar.obey(edit self, event: Event = :calm) {
       @forget_scan()
       @undergo(event)
     }
+    :sector(sweep) if is_extra(sweep) => {
+      // Unless it's being ordered again, it uses up the request.
+      if sweep != lost_extra { expect sweep == @request.take() }
+      @run_extra(sweep, event)
+    }
     :sector(sweep) => {
+      @note_visited_cells()
       if @log.last() is some((_, last)) and last.elevation > sweep.elevation { @forget_scan() }
       @glimpse_cells()
       @travel_to(sweep.start())
@@ -171,6 +200,7 @@ fn Radar.obey(edit self, event: Event = :calm) {
   }
 
   expect @chooser.survey_due() == @survey_due
+  expect @chooser.is_request_waiting() == (@request is not none)
   for cell in @cells {
     expect @chooser.last_scan(cell.detection.id) == cell.last_scan
     expect @chooser.following(cell.detection.id) == cell.following
@@ -187,6 +217,22 @@ fn Radar.note_visited_cells(edit self) {
       expect following.due <= @now and @chooser.cells_in_scan().has(id)
       following.due = @now + following.interval
     }
+  }
+}
+
+// This leaves the records of the cells alone, so the chooser has to as well.
+fn Radar.run_extra(edit self, sweep: Sweep, event: Event) {
+  @extra_sweeps += 1
+  @forget_scan()
+  @travel_to(sweep.start())
+  if event is not :sweep_given_up { @run(sweep) }
+  expect @now < @survey_due and not @is_surveying
+  @undergo(event)
+  expect @chooser.cells_in_scan().is_empty()
+  match event {
+    :sweep_lost => @lost_extra = sweep
+    :sweep_given_up => @chooser.give_up_sweep(@now, sweep)
+    else => @chooser.finish_sweep(@now, sweep)
   }
 }
 
@@ -258,6 +304,24 @@ fn Radar.undergo(edit self, event: Event) {
       @chooser.stop_following(cell.detection.id)
       @cells.push(Record { ..cell, following: none })
     }
+    :requests(errand) => @ask_for(errand)
+    :withdraws => {
+      @chooser.withdraw_request()
+      @request = none
+    }
+  }
+}
+
+fn Radar.ask_for(edit self, errand: Errand) {
+  (start, width, elevation) = (errand.place * 1000, errand.width * 1000, heights[errand.height])
+  speed = @settings.sectors.pattern.speed
+  sweep = Sweep { azimuths: Arc { start, width }, elevation, turn: :clockwise, speed }
+  request = Request { start, width, elevation }
+  if is_clear(@settings.forbidden, sweep) {
+    @chooser.request_sweep(request)
+    @request = sweep
+  } else {
+    expect @chooser.request_sweep(request) fails :forbidden_direction
   }
 }
 
@@ -311,12 +375,7 @@ fn Radar.time_to_reach(self, to: Pointing) -> Duration {
 }
 
 fn Radar.run(edit self, sweep: Sweep) {
-  // Two arcs overlap only if one of them has the other's start.
-  expect not is_blocked(@settings.forbidden, sweep.azimuths.start, sweep.elevation)
-  expect not @settings.forbidden.any(
-    zone => zone.lowest <= sweep.elevation <= zone.highest
-      and is_within(sweep.azimuths, zone.azimuths.start)
-  )
+  expect is_clear(@settings.forbidden, sweep)
 
   width = sweep.azimuths.width
   @now += move_time(width, sweep.speed, @settings.antenna.azimuth.acceleration)
@@ -424,6 +483,27 @@ test "every survey starts on the dot, even if sweeps are lost or given up" (
   }
 
   expect radar.survey_starts == [at(1m), at(6m), at(11m)]
+}
+
+test "every survey starts on the dot, even if an extra sweep is requested before each order" (
+  storms: [Storm; 4],
+  obstacles: [Obstacle; 2],
+  errands: [Errand; 4],
+  pedestal: Pedestal,
+) {
+  var radar = Radar.new(storms, obstacles, pedestal.antenna())
+  radar.undergo(:is_followed(0, 2))
+
+  // No obstacle reaches this one.
+  requests = [Errand { ..errands[0], height: 5 }, errands[1], errands[2], errands[3]]
+  mishap = each(Event.calm, Event.sweep_lost, Event.sweep_given_up)
+  for turn in 0..Int.max_value() {
+    if radar.survey_starts.size == 3 { break }
+    radar.undergo(:requests(requests[turn % 4]))
+    radar.obey(if turn % 3 == 0 { mishap } else { :calm })
+  }
+
+  expect radar.survey_starts == [at(1m), at(6m), at(11m)] and radar.extra_sweeps >= 2
 }
 
 test "each of a few steady cells gets a sector scan, unless it's hidden" (
