@@ -1,8 +1,8 @@
 # Storm Radar Scan Chooser
 A library that tells a C++ control program which sweep its research radar should run next. It
-revisits growing storm cells, follows those you choose at a set interval, wastes little time on
-antenna travel, and keeps the regular survey of the whole sky on schedule. The program keeps the
-antenna, the signal processing and the clock.
+revisits growing storm cells, follows those you choose at a set interval, runs an extra sweep on
+request, wastes little time on antenna travel, and keeps the regular survey of the whole sky on
+schedule. The program keeps the antenna, the signal processing and the clock.
 
 ## Build it, and run the demo
 ```sh
@@ -69,14 +69,38 @@ split are followed, and so is a merged cell if either half was.
 `cells_in_scan` lists the cells that the scan under way, of any kind, would count for if it ended now.
 To label your data, ask **before** `finish_sweep`, since there are none once the scan has ended.
 
-- **Surveys and other visits can make a visit late,** and the visits after it then count from the late
-  one. So can a scan that's slower than its estimate, or had begun before you followed the cell.
+- **Surveys, extra sweeps and other visits can make a visit late,** and the visits after it then count
+  from the late one. So can a scan that's slower than its estimate, or had begun before you followed
+  the cell.
 - **Short intervals starve other cells.** If visits take up most of the interval, cells that aren't
   followed may only ever be surveyed. Each split adds a followed cell, so stop those you don't need.
 - A visit that's given up or dropped isn't made up.
 - A cell that's out of view, or whose scan doesn't fit before the survey, stays due and isn't visited.
 - A followed cell can get ordinary scans between its visits. Only a visit moves its due time on, which
   is how monsoon.cpp tells them apart.
+
+## Run an extra sweep
+To calibrate in rain, turn one circle with the dish pointing straight up:
+```cpp
+chooser.request_sweep({.start = 0, .width = 360'00, .elevation = 90'00});
+radar::Order order = chooser.next_order(now, antenna);  // The circle, as a `sector` order
+bool is_waiting = chooser.is_request_waiting();         // False from when it's first ordered
+chooser.withdraw_request();                             // Does nothing if none is waiting
+```
+The sweep runs clockwise from its start, at the speed of sector scans, with no margins, and its
+elevation needn't be a tilt. It comes ahead of any visit or ordinary scan, once the scan under way has
+ended, so if you were told to wait, ask again. Finish it or give it up like any other sweep. It's for no
+cell, even one that it passes over. Only one request waits at a time, so a new one replaces it.
+
+- **An extra sweep can make a visit late.** It pays no heed to due times, and on the demo's radar the
+  circle takes about 40 s with the travel up and down.
+- It never makes a survey late. A request that doesn't fit before the survey waits until after it, and
+  other scans go on meanwhile.
+- One that's given up, or is dropped because it no longer fits, isn't made up. Request it again.
+- A request is refused if any of its sweep is forbidden, even an edge. So a zone that reaches 90° rules
+  out the circle. A refused request leaves the one that's waiting.
+- A request that's too long to fit between two surveys is refused too, unless there may still be time
+  before the next one. If it then misses that chance, it may wait until you withdraw or replace it.
 
 ## Before you set up a radar
 - Widen each forbidden zone by the beam's half-width and the pointing error, since it's compared with
@@ -91,9 +115,9 @@ To label your data, ask **before** `finish_sweep`, since there are none once the
   going back, and you need a new chooser.
 - Make `antenna.settling` cover your own delay for each sweep, including the time that `next_order`
   takes. A sector scan that falls so far behind its estimate that it no longer fits is dropped.
-- A bad angle, id, time, interval, sweep or order of events throws `radar::Refused`, and the constructor
-  throws `std::invalid_argument` for bad settings. Go through chooser.hpp, since the C functions beneath
-  it end the process if a time or a field of a sweep is out of range.
+- A bad angle, id, time, interval, request, sweep or order of events throws `radar::Refused`, and the
+  constructor throws `std::invalid_argument` for bad settings. Go through chooser.hpp, since the C
+  functions beneath it end the process if a time or a field of a sweep is out of range.
 
 ## How it chooses
 Each cell is a possible sector, and so is each group of neighbors, whatever other cells lie among
@@ -117,10 +141,10 @@ visit took 25 ms to choose, and 0.6 s at worst. NOTES.md has the smaller rules.
 
 ## What's proved
 For all settings, and any sequence of calls, as long as the times stay within the clock's range:
-- **Forbidden directions.** No sweep that's ordered, in a visit, an ordinary scan or a survey, points
-  into a forbidden zone anywhere along its path, including across north.
+- **Forbidden directions.** No sweep that's ordered, in a visit, an ordinary scan or a survey, or as
+  an extra sweep, points into a forbidden zone anywhere along its path, including across north.
 - **Time.** A sector's sweep is ordered only if it, the rest of its scan and the travel to the survey's
-  start are estimated to end before the survey is due. That includes a visit's.
+  start are estimated to end before the survey is due. That includes a visit's and an extra sweep.
 - **Estimates.** A move's estimate is enough for both motors to speed up, turn and brake, and for the
   dish to settle. A sweep's is enough to run it from rest to rest. In each case 2 µs less wouldn't be.
   No sweep is faster than its motor.
@@ -133,9 +157,14 @@ For all settings, and any sequence of calls, as long as the times stay within th
   one cell that's in view, before the survey and the next due time of a followed cell in view. It waits
   until that due time, or until it has to leave for the survey if that's sooner. A cell is in view if
   some of it may be swept, at the lowest tilt or at one that's no higher than its top.
-- **Visits.** When a new sector scan is to be chosen, it's a visit if any due cell is in view and its scan
-  alone fits. It holds the one of those with the earliest due time, then the lowest id. Each due cell in
-  view that it holds is next due its own interval later. No other order, and no sweep, moves a due time.
+- **Extra sweeps.** When a new sector scan is to be chosen, it's the extra sweep if a request is waiting
+  and fits. It has the angles that were requested, and runs clockwise at the speed of sector scans. A
+  request waits until then, unless you withdraw or replace it. An extra sweep is for no cell, and changes
+  no last scan time or due time. Once it's finished, given up or dropped, it isn't ordered again without
+  a new request.
+- **Visits.** Any other new sector scan is a visit if any due cell is in view and its scan alone fits. It
+  holds the one of those with the earliest due time, then the lowest id. Each due cell in view that it
+  holds is next due its own interval later. No other order, and no sweep, moves a due time.
 - **Between visits.** No ordinary scan begins if it's estimated to run past a due time that's still
   ahead for a followed cell in view.
 - **Following.** A newly followed cell is due at once. One that's followed again is due at the earlier of
@@ -144,18 +173,19 @@ For all settings, and any sequence of calls, as long as the times stay within th
   cell changes neither.
 - **Cells.** A cell is kept with the angles and growth that were last reported. When it splits, both
   parts get its last scan time. A merged cell gets the earlier of the two. No other cell is touched.
-- **Which cells a scan counts for.** A survey takes in every cell that's in view when it begins. A
-  sector scan takes in those that are in view and inside its sector, and there's at least one. The parts
-  of a split stay in it, a merged cell only if both halves were, and a new cell doesn't join. When a
-  survey ends, it counts for all its cells. A sector scan counts for just those that, as last reported,
-  still share an azimuth with its sector, margins and forbidden parts included. But a scan of either
-  kind with a sweep given up changes no cell's last scan time. `cells_in_scan` returns just the cells
-  that the scan under way would count for, in rising order.
+- **Which cells a scan counts for.** A survey takes in every cell that's in view when it begins. A visit
+  or an ordinary scan takes in those that are in view and inside its sector, and there's at least one.
+  The parts of a split stay in it, a merged cell only if both halves were, and a new cell doesn't join.
+  When a survey ends, it counts for all its cells. A sector scan counts for just those that, as last
+  reported, still share an azimuth with its sector, margins and forbidden parts included. But a scan of
+  either kind with a sweep given up changes no cell's last scan time. `cells_in_scan` returns just the
+  cells that the scan under way would count for, in rising order.
 - **Scan times.** A cell counts as scanned only at a scan's last sweep. By then, sweeps that were
   reported as finished have passed over all its allowed azimuths, at each tilt up to the first that
   tops it. That's the cell, or the cells that it came from, **as last reported before the scan began**.
-- **Refusals.** Bad settings, a bad angle, id or interval, a sweep out of turn and a clock that goes
-  back are refused, and nothing else is. A refused call changes nothing. The library never panics on
+- **Refusals.** Bad settings, a bad angle, id or interval, a sweep out of turn, a clock that goes back
+  and a request that touches a zone or is found too long are refused, and nothing else is. Which
+  requests are too long is only tested. A refused call changes nothing. The library never panics on
   arguments that are in range, unless memory runs out.
 
 The proofs stop at the library's edge. Their antenna is the ideal one in src/physics.stet, with the
@@ -172,7 +202,8 @@ sweeps.
   one or after a whole circle. A plan isn't always the quickest possible.
 - That a whole run begins each survey on time, and between surveys, each visit to a lone followed cell.
   afternoon.tests moves generated antennas by physics of its own, while cells are followed, move, split,
-  merge and die, sweeps are lost or given up, and the control program stalls.
+  merge and die, extra sweeps are requested, sweeps are lost or given up, and the control program stalls.
+- Which requests are too long to fit before any survey.
 - Which reason a refusal gives.
 - The C++ code.
 
