@@ -140,11 +140,16 @@ that was found, with no limit on a sector's width either, was 1.3 s. With all 1,
 visit took 25 ms to choose, and 0.6 s at worst. NOTES.md has the smaller rules.
 
 ## What's proved
+A scan *fits* if it, and the travel on to the survey's start, are estimated to end before the survey is
+due. A cell is *in view* if some of it may be swept, at the lowest tilt or at one that's no higher than
+its top. Surveys and sector scans have their own tilts, so a cell can be in view for just one of them.
+
 For all settings, and any sequence of calls, as long as the times stay within the clock's range:
-- **Forbidden directions.** No sweep that's ordered, in a visit, an ordinary scan or a survey, or as
-  an extra sweep, points into a forbidden zone anywhere along its path, including across north.
-- **Time.** A sector's sweep is ordered only if it, the rest of its scan and the travel to the survey's
-  start are estimated to end before the survey is due. That includes a visit's and an extra sweep.
+- **Forbidden directions.** No sweep that's ordered, of any kind, has an azimuth and elevation inside a
+  forbidden zone anywhere along its path, including across north. A sweep can still point straight up
+  from azimuths that a zone leaves open, even if that zone reaches 90°.
+- **Time.** A sector scan's sweep is ordered only if what's left of that scan fits. Visits and extra
+  sweeps are sector scans too.
 - **Estimates.** A move's estimate is enough for both motors to speed up, turn and brake, and for the
   dish to settle. A sweep's is enough to run it from rest to rest. In each case 2 µs less wouldn't be.
   No sweep is faster than its motor.
@@ -153,18 +158,20 @@ For all settings, and any sequence of calls, as long as the times stay within th
   tilt, use no other tilt, and are estimated to fit in the period. The next is due at the first time on
   the original schedule that hasn't passed, however many were missed, and `survey_due` returns that time.
 - **Progress.** Between surveys, a sector scan goes on from its first unreported sweep for as long as
-  the rest of it fits. The radar waits only if there's no time for the scan that it would plan for any
-  one cell that's in view, before the survey and the next due time of a followed cell in view. It waits
-  until that due time, or until it has to leave for the survey if that's sooner. A cell is in view if
-  some of it may be swept, at the lowest tilt or at one that's no higher than its top.
-- **Extra sweeps.** When a new sector scan is to be chosen, it's the extra sweep if a request is waiting
-  and fits. It has the angles that were requested, and runs clockwise at the speed of sector scans. A
-  request waits until then, unless you withdraw or replace it. An extra sweep is for no cell, and changes
-  no last scan time or due time. Once it's finished, given up or dropped, it isn't ordered again without
-  a new request.
-- **Visits.** Any other new sector scan is a visit if any due cell is in view and its scan alone fits. It
-  holds the one of those with the earliest due time, then the lowest id. Each due cell in view that it
-  holds is next due its own interval later. No other order, and no sweep, moves a due time.
+  the rest of it fits.
+- **Waiting.** The radar waits only if no cell in view has a scan of its own that fits, and that ends by
+  the next due time of a followed cell in view. It waits until that due time, or until it has to leave
+  for the survey if that's sooner.
+- **Requests.** When a new sector scan is to be chosen, it's the extra sweep if a request is waiting and
+  fits. A request waits until then, unless you withdraw or replace it. Being accepted is no promise that
+  it will ever fit.
+- **Extra sweeps.** One has the angles that were requested, and runs clockwise at the speed of sector
+  scans. It's for no cell, and changes no last scan time or due time. Once it's finished, given up or
+  dropped, it isn't ordered again without a new request.
+- **Visits.** Any other new sector scan is a visit if any due cell is in view and its own scan fits. It
+  goes to the one of those with the earliest due time, then the lowest id. Each due cell in view that's
+  between the visit's margins and within its tilts is next due one interval after the visit is first
+  ordered. No other order, and no sweep, moves a due time.
 - **Between visits.** No ordinary scan begins if it's estimated to run past a due time that's still
   ahead for a followed cell in view.
 - **Following.** A newly followed cell is due at once. One that's followed again is due at the earlier of
@@ -173,20 +180,24 @@ For all settings, and any sequence of calls, as long as the times stay within th
   cell changes neither.
 - **Cells.** A cell is kept with the angles and growth that were last reported. When it splits, both
   parts get its last scan time. A merged cell gets the earlier of the two. No other cell is touched.
-- **Which cells a scan counts for.** A survey takes in every cell that's in view when it begins. A visit
+- **Which cells a scan takes in.** A survey takes in every cell that's in view when it begins. A visit
   or an ordinary scan takes in those that are in view and inside its sector, and there's at least one.
   The parts of a split stay in it, a merged cell only if both halves were, and a new cell doesn't join.
-  When a survey ends, it counts for all its cells. A sector scan counts for just those that, as last
-  reported, still share an azimuth with its sector, margins and forbidden parts included. But a scan of
-  either kind with a sweep given up changes no cell's last scan time. `cells_in_scan` returns just the
-  cells that the scan under way would count for, in rising order.
-- **Scan times.** A cell counts as scanned only at a scan's last sweep. By then, sweeps that were
-  reported as finished have passed over all its allowed azimuths, at each tilt up to the first that
-  tops it. That's the cell, or the cells that it came from, **as last reported before the scan began**.
+- **Which of those it counts for.** When a survey ends, it counts for all of them. A sector scan counts
+  for just those that, as last reported, still share an azimuth with its sector, margins and forbidden
+  parts included. A scan of either kind with a sweep given up counts for none. `cells_in_scan` returns
+  just the cells that the scan under way would count for, in rising order.
+- **Scan times.** A new cell's last scan time is when it was first reported. After that, it counts as
+  scanned only at a scan's last sweep. By then, sweeps that were reported as finished have passed over
+  all its allowed azimuths, at each tilt up to the first that reaches its top. That's the cell, or the
+  cells that it came from, **as last reported before the scan began**.
 - **Refusals.** Bad settings, a bad angle, id or interval, a sweep out of turn, a clock that goes back
-  and a request that touches a zone or is found too long are refused, and nothing else is. Which
-  requests are too long is only tested. A refused call changes nothing. The library never panics on
-  arguments that are in range, unless memory runs out.
+  and a request that touches a zone are refused. Nothing else is, except a request that's judged too
+  long. That judgment is only tested, so it isn't proved that a good request is accepted. A refused
+  call changes nothing. The library never panics on arguments that are in range, unless memory runs out.
+
+Whether a scan fits is judged by the sweeps that the library plans for it. They aren't proved to be the
+quickest, so a cell may be passed over when another order of sweeps would have fitted.
 
 The proofs stop at the library's edge. Their antenna is the ideal one in src/physics.stet, with the
 speeds and accelerations that you give, and nothing here has been compared with a real one. They
