@@ -39,3 +39,42 @@ tickets settled aren't repeated.
 6. **Choosing can take longer than README.md's worst of 1.3 s.** With a horizon of 360 zones, each 1°
    wide and up to 3° high, 30 sector tilts, 1,000 cells and 600 s until the survey, one order took 9 to
    10 s. With 100 cells it took under 0.1 s. Is such a site planned?
+
+## 2027-01-08, at 3d721cf
+**No bug was found.** This review looked where the last one didn't, again from C++.
+
+- **Crowded skies.** About 155,000 choices among 7 to 45 cells, with up to 14 zones, were compared with
+  a model that plans every sector and skips none. Each scan, visit and wait was the model's best.
+- **Twins.** In 2,000 runs of two hours, a second chooser had the sky turned, the clock shifted, other
+  ids and its reports shuffled. All 2.9 million orders, labels and scan times matched. The antenna was
+  up to 0.05° off and 0.2 s slow to start, which `settling` covered. None of 27,000 surveys was late,
+  and no sweep touched a zone.
+- **A year of running.** Memory stayed under 4 MB through 6.4 million short-lived cells, and then
+  900,000 each of bad sweeps and bad settings. Valgrind found no leak in a shorter run.
+- **The host.** Also tried: one chooser handed through 40,000 threads, small stacks, a fork, timer
+  signals, other rounding modes, floating-point traps, every one-byte change to a sweep that's passed
+  back, null lists, a global chooser, sanitizers, and static, shared and link-time optimized builds.
+
+### For the owner to decide
+Each of these was seen, and none breaks a rule. The settings are the demo's unless given, with the
+first survey at 300 s. The last review's six questions aren't repeated.
+
+1. **A survey that's interrupted for an hour still counts as fresh.** Cell 1 is at 60° to 70° with top
+   1°. The first six sweeps of the survey at 300 s are run, and the control program then stalls until
+   3,900 s. Only the sweep at 16° is ordered, and the cell's last scan time becomes 3,921 s, though the
+   beam last crossed it an hour before. The next survey isn't due until 4,260 s. Should a survey that
+   has outlasted its period begin again?
+2. **A storm that takes in a new speck loses its visit's label.** The same cell is followed every 60 s.
+   Between its visit's two sweeps, a new cell is reported at 69° to 70° and merged into it, leaving its
+   shape as it was. All of it is swept, but `cells_in_scan` is empty, its last scan time stays 0 s, and
+   it isn't due until 60 s. The tickets ask that both halves were in the scan. Should a new half that's
+   inside the sector be enough?
+3. **A cell that moves into a zone counts as scanned where no beam went.** A cell at 340° to 350° with
+   top 1° is swept from 338° to 349.99°. Between the sweeps it's reported at 351° to 1°, wholly over the
+   town, and it still gets a fresh scan time. Should only the part of a sector that's swept count?
+4. **Choosing is slower after the calibration circle, if the dish tilts slowly.** With 1,000 cells
+   that start within 90°, 30 zones, and 240 s until the survey, an order took 0.4 s with the dish at
+   0.5°. With it at 90°, it took 0.7 s on the demo's motors, 2 s if they tilt at 6° a second, and 6 s
+   at 2° a second. With 100 cells, each took under 0.1 s. At an unlikely 0.5° a second, with 1,000
+   cells, 21 zones and 20 tilts, a search found an order that took 92 s. README.md gives 1.3 s as the
+   worst, and `settling` has to cover this time. Should it say to measure with the dish straight up?
