@@ -29,12 +29,14 @@ pub fn touches_a_zone(sweep: Sweep, zones: [Zone]) -> Bool {
 }
 
 // Follows the beam along a sweep, as the control program would drive it. This doesn't use `covers`,
-// so that it can't share a mistake with it.
+// so that it can't share a mistake with it. The beam has to pass above a zone, below it or beside
+// it, and one that's vertical is beside nothing.
 pub spec fn never_points_into(zones: [Zone], sweep: Sweep) -> Bool {
   every step in 0..=sweep.azimuths.width {
     every zone in zones {
-      (beam_azimuth(sweep, step) - zone.azimuths.start).floor_mod(full_turn) > zone.azimuths.width
-        or not zone.lowest <= sweep.elevation <= zone.highest
+      past_start = (beam_azimuth(sweep, step) - zone.azimuths.start).floor_mod(full_turn)
+      is_beside = -9_000 < sweep.elevation < 9_000 and past_start > zone.azimuths.width
+      is_beside or not zone.lowest <= sweep.elevation <= zone.highest
     }
   }
 }

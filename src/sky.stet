@@ -24,9 +24,11 @@ pub spec fn covers(arc: Arc, azimuth: Int) -> Bool {
   arc.start <= azimuth <= arc.start + arc.width or azimuth + full_turn <= arc.start + arc.width
 }
 
+// Straight up or down, every azimuth is the same direction.
 pub spec fn is_forbidden(zones: [Zone], azimuth: Int, elevation: Int) -> Bool {
   any zone in zones {
-    zone.lowest <= elevation <= zone.highest and covers(zone.azimuths, azimuth)
+    zone.lowest <= elevation <= zone.highest
+      and (covers(zone.azimuths, azimuth) or elevation.abs() == 9_000)
   }
 }
 
