@@ -11,7 +11,7 @@
 
 ## What must always hold
 1. The radar is never told to transmit in a forbidden direction, in a sector, a survey or an extra
-   sweep, even where the sweep or the zone wraps past north.
+   sweep, even where the sweep or the zone wraps past north, and even straight up or down.
 2. A sector scan never makes the survey late: it's ordered only if its estimated time fits before then.
    An extra sweep is a sector scan too.
 3. Surveys come on schedule, however many storms there are, and leave out nothing but forbidden sky
@@ -34,7 +34,7 @@
 - The antenna turns without end, so it travels the short way round.
 - The clock may jump ahead by any amount. Earlier times are refused from then on.
 - Scans run from the lowest tilt up. Each tilt starts at whichever end is nearer to the antenna.
-- A survey's circles begin at the zone that cuts the most of its tilts, or of several such, the first
+- A survey's circles begin at the zone that spans the most of its tilts, or of several such, the first
   clockwise from north. With no zones, they begin at north.
 - A sector scan runs to its end even if its cells die, or a more urgent one appears.
 - A scan goes on from the sweep after one that's given up, and ends once each is finished or given up.

@@ -98,14 +98,15 @@ cell, even one that it passes over. Only one request waits at a time, so a new o
   other scans go on meanwhile.
 - One that's given up, or is dropped because it no longer fits, isn't made up. Request it again.
 - A request is refused if any of its sweep is forbidden, even an edge. So a zone that reaches 90° rules
-  out the circle. A refused request leaves the one that's waiting.
+  out every sweep at 90°. A refused request leaves the one that's waiting.
 - A request that's too long to fit between two surveys is refused too, unless there may still be time
   before the next one. If it then misses that chance, it may wait until you withdraw or replace it.
 
 ## Before you set up a radar
 - Widen each forbidden zone by the beam's half-width and the pointing error, since it's compared with
   where the dish points. That's more azimuth the higher the dish points. Straight up, every azimuth is
-  one direction, so only a zone that's a full circle keeps the beam off the zenith.
+  one direction, so a zone that includes 90° forbids them all there, and likewise at -90°. At any other
+  elevation, even 89.99°, it forbids only its own azimuths.
 - The antenna has to turn without end. Estimates go the short way round, which a cable wrap may not allow.
 - List only tilts that the dish can reach, since a sweep that's given up is planned again in later scans.
 - A survey counts as a scan, so a fresh `last_scan` doesn't mean that the cell had a sector scan.
@@ -146,8 +147,8 @@ its top. Surveys and sector scans have their own tilts, so a cell can be in view
 
 For all settings, and any sequence of calls, as long as the times stay within the clock's range:
 - **Forbidden directions.** No sweep that's ordered, of any kind, has an azimuth and elevation inside a
-  forbidden zone anywhere along its path, including across north. A sweep can still point straight up
-  from azimuths that a zone leaves open, even if that zone reaches 90°.
+  forbidden zone anywhere along its path, including across north. None points straight up if any zone
+  includes 90°, or straight down if any includes -90°.
 - **Time.** A sector scan's sweep is ordered only if what's left of that scan fits. Visits and extra
   sweeps are sector scans too.
 - **Estimates.** A move's estimate is enough for both motors to speed up, turn and brake, and for the

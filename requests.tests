@@ -24,7 +24,7 @@ fn with_two_cells(settings: Settings = demo_site) -> Chooser {
 test "a request waits until it's withdrawn, and withdrawing again does nothing" {
   var chooser = with_two_cells()
   expect not chooser.is_request_waiting()
-  chooser.request_sweep(each(gauges, calibration, Request { ..gauges, width: 0, elevation: -9000 }))
+  chooser.request_sweep(each(gauges, calibration, Request { ..gauges, width: 0, elevation: -8999 }))
   expect chooser.is_request_waiting()
   for _ in 0..2 {
     chooser.withdraw_request()

@@ -22,10 +22,7 @@ pub spec fn is_allowed(sweep: Sweep, zones: [Zone]) -> Bool {
 pub fn touches_a_zone(sweep: Sweep, zones: [Zone]) -> Bool {
   claim result == not is_allowed(sweep, zones)
 
-  zones.any(
-    zone => zone.lowest <= sweep.elevation <= zone.highest
-      and zone.azimuths.overlaps(sweep.azimuths)
-  )
+  zones.any(zone => zone.azimuths_at(sweep.elevation) is some(arc) and arc.overlaps(sweep.azimuths))
 }
 
 // Follows the beam along a sweep, as the control program would drive it. This doesn't use `covers`,

@@ -117,6 +117,12 @@ fn Arc.between(self, after: Int, before: Int) -> Arc? {
   Arc { start: turned(@start, i32(first)), width: last - first }
 }
 
+// Returns the azimuths that the zone forbids at this elevation, or none if it doesn't reach there.
+pub fn Zone.azimuths_at(self, elevation: Elevation) -> Arc? {
+  if not @lowest <= elevation <= @highest { return none }
+  if elevation.abs() == 9_000 { Arc { ..@azimuths, width: full_turn } } else { @azimuths }
+}
+
 // Returns the parts of `arc` that no zone forbids at this elevation, in clockwise order.
 pub fn open_arcs(arc: Arc, elevation: Elevation, zones: [Zone]) -> List<Arc> {
   claim every azimuth in 0..full_turn {
@@ -130,8 +136,8 @@ pub fn open_arcs(arc: Arc, elevation: Elevation, zones: [Zone]) -> List<Arc> {
 
   var pieces: List<Arc> = [arc]
   for zone in zones {
-    if zone.lowest <= elevation <= zone.highest {
-      pieces = pieces.flat_map(piece => piece.without(zone.azimuths))
+    if zone.azimuths_at(elevation) is some(hole) {
+      pieces = pieces.flat_map(piece => piece.without(hole))
     }
   }
 
