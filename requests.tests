@@ -257,15 +257,20 @@ fn slow_site() -> Settings {
 test "a request that can never fit is refused, and leaves the one that's waiting" {
   var chooser = with_two_cells(slow_site())
   chooser.request_sweep(gauges)
-  expect chooser.request_sweep(calibration) fails :sweep_too_long
+  width = each(36_000, 29_000, 24_008)
+  expect chooser.request_sweep(Request { ..calibration, width }) fails :sweep_too_long
   expect chooser.order(0s) == Sweep { ..over_gauges, speed: 100 }
 }
 
-test "a request that's longer than the period is run if the first survey leaves time for it" {
-  var chooser = Chooser.new(slow_site(), at(1h))
+test "whether a request is too long doesn't depend on how far off the next survey is" {
+  var chooser = Chooser.new(slow_site(), at(each(0s, 300s, 1h)))
   if each(false, true) { chooser.report_cell(at(0s), cell_1) }
-  chooser.request_sweep(calibration)
-  expect chooser.order(0s).azimuths.width == 36_000
+  for width in [36_000, 24_008] {
+    expect chooser.request_sweep(Request { ..calibration, width }) fails :sweep_too_long
+  }
+
+  chooser.request_sweep(Request { ..calibration, width: 24_007 })
+  expect chooser.is_request_waiting()
 }
 
 test "the widest request that's accepted only just fits after a survey that's on time" {
