@@ -3,7 +3,7 @@
 
 must not panic
 
-import ./src/antenna { Pointing, Sweep }
+import ./src/antenna { Pointing, Sweep, scan_micros }
 import ./src/cells {
   CellId, Track, Tracks, keeps_cells, keeps_following, keeps_others, keeps_scan_times,
   mark_no_targets, only_following_differs,
@@ -67,6 +67,8 @@ pub type Chooser {
   claim if @request is some(sweep) {
     is_allowed(sweep, @settings.forbidden) and sweep.speed == @settings.sectors.pattern.speed
   }
+  // **Requests.** None is left waiting for more time than there is between surveys.
+  claim if @request is some(sweep) { fits_between_surveys(sweep, @survey, @settings) }
   claim if @is_surveying {
     not @remaining.is_empty() and @azimuths == whole_sky.azimuths
   }
@@ -162,6 +164,19 @@ spec fn pattern_of(settings: Settings, is_survey: Bool) -> Pattern {
 
 spec fn request_fits(request: Sweep?, opening: Opening, settings: Settings) -> Bool {
   request is some(sweep) and ends_in_time(opening, [sweep], settings.antenna)
+}
+
+// Whether a survey that's on time, then the sweep, and then the travel back to the survey's start,
+// are all over before the next survey is due.
+spec fn fits_between_surveys(sweep: Sweep, survey: [Sweep], settings: Settings) -> Bool {
+  last = survey.last() else return false
+  (antenna, start) = (settings.antenna, survey[0].start())
+
+  // The antenna has already settled at the start when the survey is due.
+  surveying = scan_micros(antenna, start, survey) - antenna.settling.micros()
+  sweeping = antenna.sweep_time(last.end(), sweep).micros()
+  returning = antenna.travel_time(sweep.end(), start).micros()
+  surveying + sweeping + returning < settings.survey_period.micros()
 }
 
 // Makes a chooser whose surveys are due at `first_survey`, and once in each period from then on.
@@ -721,7 +736,7 @@ export fn Chooser.request_sweep(edit self, request: Request) fails Refusal {
   claim succeeds
     == (request.checked(@settings.sectors.pattern.speed) is some(sweep)
       and is_allowed(sweep, @settings.forbidden)
-      and (old self).has_time_for(sweep))
+      and fits_between_surveys(sweep, @survey, @settings))
   claim if fails { identical(self, old self) }
   claim if succeeds { @request is some(sweep) and is_as_requested(sweep, request) }
   claim identical(@tracks, old @tracks)
