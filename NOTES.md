@@ -6,8 +6,6 @@
 - Should an extra sweep that doesn't fit before the survey hold up visits and ordinary scans? The
   ticket puts it ahead of them, but rule 2 keeps it back until the survey has ended. For now they use
   the time that's left, as they do when a due cell doesn't fit.
-- Is an extra sweep that's too long for the time between two surveys one that "can't be carried out"?
-  For now it's refused, unless there may still be time for it before the next survey.
 
 ## What must always hold
 1. The radar is never told to transmit in a forbidden direction, in a sector, a survey or an extra
@@ -89,8 +87,7 @@
 - An extra sweep runs clockwise from its start, at the speed of sector scans, with no margins. It
   interrupts no scan, pays no heed to due times, and is for no cell, even one that it passes over.
 - A request is refused if any of its sweep is forbidden, even an edge. It's also refused if it's
-  estimated not to fit between two surveys that are on time, unless it could still fit before the next
-  survey, counting from the latest time given and with the antenna already at its start.
+  estimated not to fit between two surveys that are on time, however far off the next survey is.
 - One request waits at a time, until it's first ordered, withdrawn or replaced by one that's accepted.
   Withdrawing does nothing if none is waiting, and neither that nor a new request stops one under way.
 - A request that doesn't fit before the survey goes on waiting, and holds nothing up.

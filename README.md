@@ -99,8 +99,8 @@ cell, even one that it passes over. Only one request waits at a time, so a new o
 - One that's given up, or is dropped because it no longer fits, isn't made up. Request it again.
 - A request is refused if any of its sweep is forbidden, even an edge. So a zone that reaches 90° rules
   out every sweep at 90°. A refused request leaves the one that's waiting.
-- A request that's too long to fit between two surveys is refused too, unless there may still be time
-  before the next one. If it then misses that chance, it may wait until you withdraw or replace it.
+- A request that's estimated not to fit between two surveys that are on time is refused too, however far
+  off the next one is. One that only just fits goes on waiting for as long as surveys end late.
 
 ## Before you set up a radar
 - Widen each forbidden zone by the beam's half-width and the pointing error, since it's compared with
@@ -164,8 +164,8 @@ For all settings, and any sequence of calls, as long as the times stay within th
   the next due time of a followed cell in view. It waits until that due time, or until it has to leave
   for the survey if that's sooner.
 - **Requests.** When a new sector scan is to be chosen, it's the extra sweep if a request is waiting and
-  fits. A request waits until then, unless you withdraw or replace it. Being accepted is no promise that
-  it will ever fit.
+  fits. A request waits until then, unless you withdraw or replace it. Any that's waiting is estimated
+  to fit between two surveys that are on time.
 - **Extra sweeps.** One has the angles that were requested, and runs clockwise at the speed of sector
   scans. It's for no cell, and changes no last scan time or due time. Once it's finished, given up or
   dropped, it isn't ordered again without a new request.
@@ -193,8 +193,7 @@ For all settings, and any sequence of calls, as long as the times stay within th
   all its allowed azimuths, at each tilt up to the first that reaches its top. That's the cell, or the
   cells that it came from, **as last reported before the scan began**.
 - **Refusals.** Bad settings, a bad angle, id or interval, a sweep out of turn, a clock that goes back
-  and a request that touches a zone are refused. Nothing else is, except a request that's judged too
-  long. That judgment is only tested, so it isn't proved that a good request is accepted. A refused
+  and a request that touches a zone or doesn't fit between surveys are refused. Nothing else is. A refused
   call changes nothing. The library never panics on arguments that are in range, unless memory runs out.
 
 Whether a scan fits is judged by the sweeps that the library plans for it. They aren't proved to be the
@@ -215,7 +214,6 @@ sweeps.
 - That a whole run begins each survey on time, and between surveys, each visit to a lone followed cell.
   afternoon.tests moves generated antennas by physics of its own, while cells are followed, move, split,
   merge and die, extra sweeps are requested, sweeps are lost or given up, and the control program stalls.
-- Which requests are too long to fit before any survey.
 - Which reason a refusal gives.
 - The C++ code.
 

@@ -3,7 +3,7 @@
 
 must not panic
 
-import ./src/antenna { Pointing, Sweep, scan_micros }
+import ./src/antenna { Pointing, Sweep, scan_micros, travel_comes_first }
 import ./src/cells {
   CellId, Track, Tracks, keeps_cells, keeps_following, keeps_others, keeps_scan_times,
   mark_no_targets, only_following_differs,
@@ -747,16 +747,20 @@ export fn Chooser.request_sweep(edit self, request: Request) fails Refusal {
   @request = sweep
 }
 
-// Returns whether an extra sweep fits between two surveys that are on time, or might still fit
-// before the next one. The first survey can be more than a period away.
+// Returns whether an extra sweep fits between two surveys that are on time.
 fn Chooser.has_time_for(self, sweep: Sweep) -> Bool {
-  // Starting from the sweep's own end counts the travel on to the survey.
-  round_trip = @settings.antenna.scan_time(sweep.end(), @survey + [sweep])
-  if round_trip < @settings.survey_period { return true }
+  claim result == fits_between_surveys(sweep, @survey, @settings) by {
+    travel_comes_first(@settings.antenna, sweep.end(), @survey)
+    prove (@survey + [sweep])[..@survey.size] == @survey
+    prove scan_micros(@settings.antenna, sweep.end(), @survey + [sweep])
+      == scan_micros(@settings.antenna, sweep.end(), @survey)
+        + @settings.antenna.sweep_time(@survey[@survey.size - 1].end(), sweep).micros()
+    prove @settings.antenna.travel_time(@survey[0].start(), @survey[0].start())
+      == @settings.antenna.settling
+  }
 
-  now = @latest_time else return true
-  opening = Opening { now, from: sweep.start(), survey_due: @survey_due, to: @survey[0].start() }
-  not @is_surveying and opening.fit([sweep], @settings.antenna) is not none
+  // Starting from the sweep's own end counts the travel on to the survey.
+  @settings.antenna.scan_time(sweep.end(), @survey + [sweep]) < @settings.survey_period
 }
 
 // Withdraws the request that's waiting, if there is one. An extra sweep that's under way goes on.

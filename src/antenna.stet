@@ -144,3 +144,18 @@ spec fn end_of(from: Pointing, sweeps: [Sweep]) -> Pointing {
   last = sweeps.last() else return from
   last.end()
 }
+
+// A scan takes the travel to its start, and then as long as it would have once settled there.
+pub proof fn travel_comes_first(antenna: Antenna, from: Pointing, sweeps: [Sweep]) {
+  require not sweeps.is_empty()
+
+  spec start = sweeps[0].start()
+  spec once_settled = scan_micros(antenna, start, sweeps) - antenna.settling.micros()
+
+  claim min(scan_micros(antenna, from, sweeps), endless)
+    == min(antenna.travel_time(from, start).micros() + once_settled, endless)
+
+  prove antenna.travel_time(start, start) == antenna.settling
+  prove antenna.travel_time(from, start) >= antenna.settling
+  if sweeps.size > 1 { travel_comes_first(antenna, from, sweeps[..sweeps.size - 1]) }
+}

@@ -25,7 +25,7 @@ pub type Refusal =
   | bad_interval
   // Some of the requested sweep is in a forbidden zone.
   | forbidden_direction
-  // The requested sweep would take too long to fit before any survey.
+  // The requested sweep would take too long to fit between two surveys that are on time.
   | sweep_too_long
 
 // Tests a reading of the clock. One that this refuses would stop any call that takes a Moment.
