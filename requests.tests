@@ -236,7 +236,7 @@ test "a request that doesn't fit holds nothing up, and is run after the survey" 
   expect chooser.last_scan(each(u64(1), 2)) == at(405s)
 }
 
-test "an extra sweep that falls behind is dropped for the survey, and isn't made up" {
+test "an extra sweep that falls behind is dropped for the survey, and is run after it" {
   var chooser = with_two_cells()
   chooser.request_sweep(gauges)
   expect chooser.order(280s) == over_gauges
@@ -244,7 +244,69 @@ test "an extra sweep that falls behind is dropped for the survey, and isn't made
   expect chooser.finish_sweep(at(290s), over_gauges) fails :not_ordered
 
   chooser.run_survey()
-  expect not chooser.is_request_waiting() and chooser.order(405s) == over_cell_1
+  expect chooser.is_request_waiting() and chooser.order(405s) == over_gauges
+}
+
+// The circle is ordered at 260 s, and no longer fits at 264 s.
+fn with_circle_under_way() -> (Chooser, Sweep) {
+  var chooser = Chooser.new(demo_site, at(300s))
+  chooser.report_cell(at(0s), cell_1)
+  chooser.request_sweep(calibration)
+  circle = chooser.order(260s)
+  expect circle.elevation == 9000
+  (chooser, circle)
+}
+
+test "an extra sweep waits again from the order that drops it, whatever was withdrawn before" {
+  var (chooser, circle) = with_circle_under_way()
+  if each(false, true) {
+    if each(false, true) { chooser.request_sweep(gauges) }
+    chooser.withdraw_request()
+  }
+
+  if each(true, false) {
+    expect chooser.order(264s) == over_cell_1
+  } else {
+    expect chooser.next_order(at(300s), parked) is :survey(_)
+  }
+
+  expect chooser.is_request_waiting()
+  chooser.run_survey()
+  expect chooser.order(405s) == circle and not chooser.is_request_waiting()
+}
+
+test "an extra sweep that has gone back to waiting can be withdrawn" {
+  var (chooser, _) = with_circle_under_way()
+  expect chooser.order(264s) == over_cell_1
+  chooser.withdraw_request()
+  chooser.run_survey()
+  expect chooser.order(405s) == over_cell_1
+}
+
+test "an extra sweep that's dropped is forgotten if another request is waiting" {
+  var (chooser, _) = with_circle_under_way()
+  chooser.request_sweep(gauges)
+  if each(true, false) {
+    expect chooser.order(264s) == over_gauges and not chooser.is_request_waiting()
+    chooser.finish_sweep(at(272s), over_gauges)
+    chooser.run_survey()
+    expect chooser.order(405s) == over_cell_1
+  } else {
+    chooser.run_survey()
+    expect chooser.order(405s) == over_gauges and not chooser.is_request_waiting()
+  }
+}
+
+test "an extra sweep that's passed back isn't made up, even if it no longer fitted" {
+  var (chooser, circle) = with_circle_under_way()
+  if each(true, false) {
+    chooser.give_up_sweep(at(264s), circle)
+  } else {
+    chooser.finish_sweep(at(299s), circle)
+  }
+
+  chooser.run_survey()
+  expect chooser.order(405s) == over_cell_1
 }
 
 // Its sector scans turn at 1° a second, so a circle takes longer than the survey's period.
