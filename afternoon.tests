@@ -167,7 +167,11 @@ fn Radar.obey(edit self, event: Event = :calm) {
   @turn += 1
   position = Position { azimuth: @pointing.azimuth, elevation: @pointing.elevation }
   order = @chooser.next_order(@now, position)
+
+  // An extra sweep that was lost and isn't ordered again goes back to waiting, unless another is.
   lost_extra = @lost_extra.take()
+  if lost_extra is some(sweep) and order != :sector(sweep) { @request = @request else sweep }
+
   match order {
     :wait(until) => {
       expect @now < until < @survey_due and not @is_surveying

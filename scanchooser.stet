@@ -148,6 +148,15 @@ pub type Chooser {
   claim every method except [next_order, request_sweep, withdraw_request] {
     @request == old @request
   }
+  // **Requests.** One that's accepted is waiting or under way, until it's finished, given up,
+  // withdrawn or replaced. Nothing but a new request brings it back after that.
+  claim every method except [
+    finish_sweep,
+    give_up_sweep,
+    move_past,
+    request_sweep,
+    withdraw_request,
+  ] { @outstanding_request() == (old self).outstanding_request() }
 
 // A Moment stops this many microseconds either side of the clock's zero, which is 18,000 years.
 const end_of_time = 1 << 59
@@ -745,6 +754,11 @@ export fn Chooser.request_sweep(edit self, request: Request) fails Refusal {
   if touches_a_zone(sweep, @settings.forbidden) { fail :forbidden_direction }
   if not @has_time_for(sweep) { fail :sweep_too_long }
   @request = sweep
+}
+
+// Returns the extra sweep that's waiting, or else the one that's under way.
+spec fn Chooser.outstanding_request(self) -> Sweep? {
+  @request else if @is_extra { @remaining.first() } else { none }
 }
 
 // Returns whether an extra sweep fits between two surveys that are on time.
