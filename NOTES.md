@@ -25,6 +25,8 @@
 10. No split or merger loses a followed storm or puts off its due time.
 11. An extra sweep changes no cell's last scan time or due time.
 12. Once an extra sweep is finished or given up, it isn't ordered again without a new request.
+13. An accepted request is always waiting or under way, until it's finished, given up, withdrawn or
+    replaced.
 
 ## Other rules
 - An azimuth of exactly 360° in a report or a request means north.
@@ -92,4 +94,4 @@
   Withdrawing does nothing if none is waiting, and neither that nor a new request stops one under way.
 - A request that doesn't fit before the survey goes on waiting, and holds nothing up.
 - An extra sweep that isn't passed back is ordered again for as long as it fits before the survey. One
-  that's given up or dropped isn't made up.
+  that's dropped goes back to waiting at that order, even if there was a withdrawal while it was under way.

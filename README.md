@@ -84,7 +84,7 @@ To calibrate in rain, turn one circle with the dish pointing straight up:
 ```cpp
 chooser.request_sweep({.start = 0, .width = 360'00, .elevation = 90'00});
 radar::Order order = chooser.next_order(now, antenna);  // The circle, as a `sector` order
-bool is_waiting = chooser.is_request_waiting();         // False from when it's first ordered
+bool is_waiting = chooser.is_request_waiting();         // False while it's under way
 chooser.withdraw_request();                             // Does nothing if none is waiting
 ```
 The sweep runs clockwise from its start, at the speed of sector scans, with no margins, and its
@@ -96,7 +96,9 @@ cell, even one that it passes over. Only one request waits at a time, so a new o
   circle takes about 40 s with the travel up and down.
 - It never makes a survey late. A request that doesn't fit before the survey waits until after it, and
   other scans go on meanwhile.
-- One that's given up, or is dropped because it no longer fits, isn't made up. Request it again.
+- One that isn't passed back is dropped once it no longer fits, or the survey begins, and goes back to
+  waiting at that order. If another request is waiting by then, that stays, and the dropped one is forgotten.
+- One that's given up isn't made up. Withdrawing does nothing to one that's under way.
 - A request is refused if any of its sweep is forbidden, even an edge. So a zone that reaches 90° rules
   out every sweep at 90°. A refused request leaves the one that's waiting.
 - A request that's estimated not to fit between two surveys that are on time is refused too, however far
@@ -167,8 +169,9 @@ For all settings, and any sequence of calls, as long as the times stay within th
   fits. A request waits until then, unless you withdraw or replace it. Any that's waiting is estimated
   to fit between two surveys that are on time.
 - **Extra sweeps.** One has the angles that were requested, and runs clockwise at the speed of sector
-  scans. It's for no cell, and changes no last scan time or due time. Once it's finished, given up or
-  dropped, it isn't ordered again without a new request.
+  scans. It's for no cell, and changes no last scan time or due time. Once it's finished or given up,
+  it isn't ordered again without a new request. If it's dropped, it goes back to waiting at that order,
+  unless another request is waiting.
 - **Visits.** Any other new sector scan is a visit if any due cell is in view and its own scan fits. It
   goes to the one of those with the earliest due time, then the lowest id. Each due cell in view that's
   between the visit's margins and within its tilts is next due one interval after the visit is first

@@ -50,8 +50,8 @@ pub type Chooser {
   azimuths: Arc = whole_sky.azimuths,
   is_surveying: Bool = false,
   // Whether the latest scan is an extra sweep.
-  is_extra: ProofOnly<Bool> = proof_only(false),
-  // The extra sweep that has been requested, until it's first ordered.
+  is_extra: Bool = false,
+  // The extra sweep that's waiting, since it's still to be ordered or has been dropped.
   request: Sweep? = none,
   latest_time: Moment? = none,
   first_survey: ProofOnly<Moment>,
@@ -69,6 +69,9 @@ pub type Chooser {
   }
   // **Requests.** None is left waiting for more time than there is between surveys.
   claim if @request is some(sweep) { fits_between_surveys(sweep, @survey, @settings) }
+  claim if @is_extra and @remaining.first() is some(sweep) {
+    fits_between_surveys(sweep, @survey, @settings)
+  }
   claim if @is_surveying {
     not @remaining.is_empty() and @azimuths == whole_sky.azimuths
   }
@@ -326,14 +329,16 @@ export fn Chooser.next_order(edit self, now: Moment, antenna: Position) -> Order
   }
 
   // **Extra sweeps.** A request that fits comes before any other new sector scan, and is used up as
-  // it's ordered. Until then it goes on waiting, and no extra sweep begins.
+  // it's ordered. Until then it goes on waiting, and no extra sweep begins. One that's dropped goes
+  // back to waiting, unless another request is.
   claim if succeeds and antenna.checked() is some(from) {
     opening = Opening { now, from, survey_due: @survey_due, to: @survey[0].start() }
     is_new = not ends_in_time(opening, old @remaining, @settings.antenna)
     if result is not :survey(_) and is_new and request_fits(old @request, opening, @settings) {
       result is :sector(sweep) and sweep == old @request and @is_extra and @request is none
     } else {
-      @request == old @request
+      is_dropped = old @is_extra and (is_new or result is :survey(_))
+      @request == (old @request else if is_dropped { (old @remaining).first() } else { none })
         and if @is_extra and result is not :wait(_) {
           old @is_extra and @remaining == old @remaining
         }
@@ -393,9 +398,10 @@ export fn Chooser.next_order(edit self, now: Moment, antenna: Position) -> Order
   if @is_surveying { return :survey(@remaining[0]) }
   departure = @departure(from)
   if now >= departure {
+    @request = @outstanding_request()
     whole_sky.mark_targets(edit @tracks, @settings.survey.tilts, @settings.forbidden)
     (@remaining, @azimuths) = (@survey, whole_sky.azimuths)
-    (@reported, @has_gap, @is_extra) = (proof_only([]), proof_only(false), proof_only(false))
+    (@reported, @has_gap, @is_extra) = (proof_only([]), proof_only(false), false)
     @is_surveying = true
     return :survey(@remaining[0])
   }
@@ -404,11 +410,13 @@ export fn Chooser.next_order(edit self, now: Moment, antenna: Position) -> Order
   opening = Opening { now, from, survey_due: @survey_due, to: @survey[0].start() }
   if opening.fit(@remaining, @settings.antenna) is not none { return :sector(@remaining[0]) }
 
-  // A request that doesn't fit waits until after the survey, and holds nothing up.
+  // An extra sweep that doesn't fit waits until after the survey, even if it was under way, and
+  // holds nothing up.
+  @request = @outstanding_request()
   if @request is some(sweep) and opening.fit([sweep], @settings.antenna) is not none {
     mark_no_targets(edit @tracks)
     (@remaining, @azimuths, @request) = ([sweep], sweep.azimuths, none)
-    (@reported, @has_gap, @is_extra) = (proof_only([]), proof_only(false), proof_only(true))
+    (@reported, @has_gap, @is_extra) = (proof_only([]), proof_only(false), true)
     return :sector(@remaining[0])
   }
 
@@ -423,7 +431,7 @@ export fn Chooser.next_order(edit self, now: Moment, antenna: Position) -> Order
 
   scan.sector.mark_targets(edit @tracks, @settings.sectors.pattern.tilts, @settings.forbidden)
   (@remaining, @azimuths) = (scan.sweeps, scan.sector.azimuths)
-  (@reported, @has_gap, @is_extra) = (proof_only([]), proof_only(false), proof_only(false))
+  (@reported, @has_gap, @is_extra) = (proof_only([]), proof_only(false), false)
   :sector(@remaining[0])
 }
 
@@ -757,7 +765,7 @@ export fn Chooser.request_sweep(edit self, request: Request) fails Refusal {
 }
 
 // Returns the extra sweep that's waiting, or else the one that's under way.
-spec fn Chooser.outstanding_request(self) -> Sweep? {
+fn Chooser.outstanding_request(self) -> Sweep? {
   @request else if @is_extra { @remaining.first() } else { none }
 }
 
@@ -784,7 +792,7 @@ export fn Chooser.withdraw_request(edit self) {
   @request = none
 }
 
-// Returns whether an extra sweep has been requested, and is still to be ordered.
+// Returns whether an extra sweep has been requested, and is still to be ordered or was dropped.
 export fn Chooser.is_request_waiting(self) -> Bool {
   claim result == (@request is not none)
 
