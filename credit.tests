@@ -218,3 +218,61 @@ test "the rest of a sector scan is dropped if giving up took so long that it no 
   _ = chooser.survey_from(300s)
   expect chooser.last_scan(1) == at(405s)
 }
+
+// The survey is first ordered at 300 s, so two periods are up at 1,020 s.
+fn with_one_survey_sweep_left() -> Chooser {
+  var chooser = with_cell()
+  for index in 0..6 {
+    now = at(300s + index * 15s)
+    :survey(sweep) = chooser.next_order(now, parked) else panic("no survey was ordered")
+    chooser.finish_sweep(now + 15s, sweep)
+  }
+
+  expect chooser.cells_in_scan() == [1]
+  chooser
+}
+
+test "a survey that takes more than two periods is run to its end, but counts for no cell" {
+  (ordered, finished, is_for_cell, last_scan, survey_due) = each(
+    (3900s, 3921s, false, 0s, 4260s),
+    (1000s, 1020s, true, 1020s, 1020s),
+    (1000s, 1020s + 1us, true, 0s, 1380s),
+  )
+  var chooser = with_one_survey_sweep_left()
+  :survey(sweep) = chooser.next_order(at(ordered), parked) else panic("no survey was ordered")
+  expect sweep.elevation == 1600 and chooser.cells_in_scan().has(1) == is_for_cell
+  chooser.finish_sweep(at(finished), sweep)
+  expect chooser.last_scan(1) == at(last_scan) and chooser.survey_due() == at(survey_due)
+
+  _ = chooser.survey_from(survey_due)
+  expect chooser.last_scan(1) == at(survey_due + 105s)
+}
+
+test "a sector scan or a visit that takes more than two periods counts for no cell" {
+  (finished, last_scan) = each((720s, 720s), (720s + 1us, 0s))
+  var chooser = with_cell()
+  is_visit = each(false, true)
+  if is_visit { chooser.follow_cell(at(0s), 1, 60s.micros()) }
+  expect chooser.sector_order(0s) == low_sweep
+
+  // Ordering the first sweep again doesn't put off the limit.
+  chooser.run_sweep(each(0s, 3s), 6s)
+  chooser.run_sweep(6s, finished)
+  expect chooser.last_scan(1) == at(last_scan)
+  if is_visit { expect chooser.following(1)?.due == at(60s) }
+}
+
+test "a scan is for no cell as soon as any call gives a time past its limit" {
+  var chooser = with_one_survey_sweep_left()
+  late = each(0s, 1us)
+  now = at(1020s + late)
+  match each(0..3) {
+    0 => chooser.report_cell(now, storm(2, 12_000, 13_000))
+    1 => chooser.follow_cell(now, 1, 60s.micros())
+    else => _ = chooser.next_order(now, parked)
+  }
+
+  // A call that's refused gives no time.
+  expect chooser.finish_sweep(at(1h), low_sweep) fails :not_ordered
+  expect chooser.cells_in_scan().has(1) == (late == 0s)
+}
