@@ -136,6 +136,8 @@ type Radar {
   // The finished sweeps that may be part of this scan, and the turn of each. In a survey, it has
   // those that were given up too.
   log: List<(Int, Sweep)> = [],
+  // When this survey was first ordered, or in a sector scan, when this sweep was.
+  ordered: Moment = at(0s),
   survey_due: Moment = at(1m),
   survey_starts: List<Moment> = [],
   is_surveying: Bool = false,
@@ -167,6 +169,7 @@ fn Radar.obey(edit self, event: Event = :calm) {
   @turn += 1
   position = Position { azimuth: @pointing.azimuth, elevation: @pointing.elevation }
   order = @chooser.next_order(@now, position)
+  if not @is_surveying { @ordered = @now }
 
   // An extra sweep that was lost and isn't ordered again goes back to waiting, unless another is.
   lost_extra = @lost_extra.take()
@@ -407,13 +410,14 @@ fn Radar.give_up(edit self, sweep: Sweep) {
 const whole_sky = Detection { id: 0, start: 0, width: full_turn, top: 9000, growth: 0 }
 
 // Finishes a sweep. A cell may count as scanned only if this scan swept it and still reaches it,
-// and after a survey with no gap it has to.
+// and after a survey with no gap it has to, unless that has gone stale.
 fn Radar.finish(edit self, sweep: Sweep) {
   labels = @chooser.cells_in_scan()
   @chooser.finish_sweep(@now, sweep)
   @log.push((@turn, sweep))
 
   ends_survey = @is_surveying and @has_swept(whole_sky, 0)
+  is_stale = @now - @ordered > 2 * @settings.survey_period
   var counted = List<u64>()
   for i in 0..@cells.size {
     id = @cells[i].detection.id
@@ -422,7 +426,7 @@ fn Radar.finish(edit self, sweep: Sweep) {
       glimpse => glimpse.shapes.all(shape => @has_swept(shape, glimpse.turn))
     )
     if @is_surveying {
-      expect is_counted == (ends_survey and is_swept and not @survey_has_gap)
+      expect is_counted == (ends_survey and is_swept and not @survey_has_gap and not is_stale)
     }
 
     if not is_counted { continue }
@@ -433,8 +437,13 @@ fn Radar.finish(edit self, sweep: Sweep) {
     if not @is_surveying { @sector_visits.add(id) }
   }
 
-  // Either the scan goes on for the same cells, or it has ended and counted for just those.
-  expect labels == if counted.is_empty() { @chooser.cells_in_scan() } else { counted.sorted() }
+  if is_stale {
+    expect counted.is_empty() and @chooser.cells_in_scan().is_empty()
+  } else {
+    // Either the scan goes on for the same cells, or it has ended and counted for just those.
+    expect labels == if counted.is_empty() { @chooser.cells_in_scan() } else { counted.sorted() }
+  }
+
   if ends_survey { @end_survey() } else if not counted.is_empty() { @forget_scan() }
 }
 

@@ -48,6 +48,8 @@ pub type Chooser {
   has_gap: ProofOnly<Bool> = proof_only(false),
   // The azimuths of the latest scan's sector, margins included. A survey's are the full circle.
   azimuths: Arc = whole_sky.azimuths,
+  // When the latest scan's first sweep was first ordered.
+  began: ProofOnly<Moment> = proof_only(Moment.epoch()),
   is_surveying: Bool = false,
   // Whether the latest scan is an extra sweep.
   is_extra: Bool = false,
@@ -124,7 +126,7 @@ pub type Chooser {
       and @azimuths == old @azimuths
       and @is_surveying == old @is_surveying
   }
-  claim every method except [next_order] { @is_extra == old @is_extra }
+  claim every method except [next_order] { @is_extra == old @is_extra and @began == old @began }
   // Only a report about cells adds one, removes one, or changes its angles or growth.
   claim every method except [report_cell, split_cell, merge_cells, remove_cell] {
     keeps_cells(old @tracks, @tracks)
@@ -168,6 +170,10 @@ spec fn is_scheduled(time: Moment, first: Moment, period: Duration) -> Bool {
   time >= first
     and period > 0s
     and ((time.micros() - first.micros()) % period.micros() == 0 or time.micros() == end_of_time)
+}
+
+spec fn is_within_two_periods(began: Moment, now: Moment, settings: Settings) -> Bool {
+  now.micros() - began.micros() <= 2 * settings.survey_period.micros()
 }
 
 spec fn pattern_of(settings: Settings, is_survey: Bool) -> Pattern {
@@ -388,6 +394,14 @@ export fn Chooser.next_order(edit self, now: Moment, antenna: Position) -> Order
         and every _, track in @tracks { track.origins == [track.cell] })
   }
 
+  // A scan's age counts from its first order, however often its sweeps are ordered again.
+  claim if succeeds and result is not :wait(_) and antenna.checked() is some(from) {
+    opening = Opening { now, from, survey_due: @survey_due, to: @survey[0].start() }
+    goes_on = old @is_surveying
+      or (result is :sector(_) and ends_in_time(opening, old @remaining, @settings.antenna))
+    @began == if goes_on { old @began } else { now }
+  }
+
   // **Scan times.** Ordering a scan, or dropping one, doesn't count as scanning anything.
   claim keeps_scan_times(old @tracks, @tracks)
 
@@ -400,7 +414,7 @@ export fn Chooser.next_order(edit self, now: Moment, antenna: Position) -> Order
   if now >= departure {
     @request = @outstanding_request()
     whole_sky.mark_targets(edit @tracks, @settings.survey.tilts, @settings.forbidden)
-    (@remaining, @azimuths) = (@survey, whole_sky.azimuths)
+    (@remaining, @azimuths, @began) = (@survey, whole_sky.azimuths, proof_only(now))
     (@reported, @has_gap, @is_extra) = (proof_only([]), proof_only(false), false)
     @is_surveying = true
     return :survey(@remaining[0])
@@ -415,7 +429,7 @@ export fn Chooser.next_order(edit self, now: Moment, antenna: Position) -> Order
   @request = @outstanding_request()
   if @request is some(sweep) and opening.fit([sweep], @settings.antenna) is not none {
     mark_no_targets(edit @tracks)
-    (@remaining, @azimuths, @request) = ([sweep], sweep.azimuths, none)
+    (@remaining, @azimuths, @began, @request) = ([sweep], sweep.azimuths, proof_only(now), none)
     (@reported, @has_gap, @is_extra) = (proof_only([]), proof_only(false), true)
     return :sector(@remaining[0])
   }
@@ -430,7 +444,7 @@ export fn Chooser.next_order(edit self, now: Moment, antenna: Position) -> Order
   }
 
   scan.sector.mark_targets(edit @tracks, @settings.sectors.pattern.tilts, @settings.forbidden)
-  (@remaining, @azimuths) = (scan.sweeps, scan.sector.azimuths)
+  (@remaining, @azimuths, @began) = (scan.sweeps, scan.sector.azimuths, proof_only(now))
   (@reported, @has_gap, @is_extra) = (proof_only([]), proof_only(false), false)
   :sector(@remaining[0])
 }
@@ -463,11 +477,12 @@ export fn Chooser.finish_sweep(edit self, now: Moment, sweep: Sweep) fails Refus
     @survey_due - @settings.survey_period < now
   }
 
-  // **Scan times.** Only a scan's last sweep changes any, and only for targets that touch its
-  // sector.
+  // **Scan times.** Only a scan's last sweep changes any, within two survey periods of its first
+  // order, and only for targets that touch its sector.
   claim every id, track in old @tracks {
     is_scanned = succeeds
       and @remaining.is_empty()
+      and is_within_two_periods(@began, now, @settings)
       and track.is_target
       and (old @is_surveying or share_an_azimuth(old @azimuths, track.cell.azimuths))
     @last_scan(id) == if is_scanned { now } else { track.last_scan }
@@ -813,6 +828,8 @@ export fn Chooser.cells_in_scan(self) -> List<CellId> {
   claim every id: CellId {
     result.has(id)
       == (not @remaining.is_empty()
+        and @latest_time is some(now)
+        and is_within_two_periods(@began, now, @settings)
         and @tracks.get(id) is some(track)
         and track.is_target
         and (@is_surveying or share_an_azimuth(@azimuths, track.cell.azimuths)))
