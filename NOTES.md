@@ -27,6 +27,7 @@
 12. Once an extra sweep is finished or given up, it isn't ordered again without a new request.
 13. An accepted request is always waiting or under way, until it's finished, given up, withdrawn or
     replaced.
+14. No scan that took more than two survey periods changes a cell's last scan time.
 
 ## Other rules
 - An azimuth of exactly 360° in a report or a request means north.

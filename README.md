@@ -53,6 +53,10 @@ Its scan goes on from the next sweep, but counts for no cell. So **a cell whose 
 as urgent, and may be chosen again** until it's reported lower or removed. The library never gives a
 sweep up by itself. One that you don't pass back is ordered again.
 
+**A scan that takes more than two survey periods counts for no cell,** whatever its kind. That's 12
+minutes on the demo's radar, from when its first sweep is first ordered until its last is finished. It's
+for no cell as soon as any call gives a later time, though its sweeps and the schedule go on as usual.
+
 ## Follow a storm
 ```cpp
 chooser.follow_cell(now, /* cell */ 1, /* every */ 60 * radar::second);  // From 1 s to 1 hour
@@ -189,8 +193,9 @@ For all settings, and any sequence of calls, as long as the times stay within th
   The parts of a split stay in it, a merged cell only if both halves were, and a new cell doesn't join.
 - **Which of those it counts for.** When a survey ends, it counts for all of them. A sector scan counts
   for just those that, as last reported, still share an azimuth with its sector, margins and forbidden
-  parts included. A scan of either kind with a sweep given up counts for none. `cells_in_scan` returns
-  just the cells that the scan under way would count for, in rising order.
+  parts included. A scan of either kind counts for none if a sweep was given up, or if it ends more than
+  two survey periods after it was first ordered. `cells_in_scan` returns just the cells that the scan under
+  way would count for at the latest time given, in rising order.
 - **Scan times.** A new cell's last scan time is when it was first reported. After that, it counts as
   scanned only at a scan's last sweep. By then, sweeps that were reported as finished have passed over
   all its allowed azimuths, at each tilt up to the first that reaches its top. That's the cell, or the

@@ -49,7 +49,7 @@ pub type Chooser {
   // The azimuths of the latest scan's sector, margins included. A survey's are the full circle.
   azimuths: Arc = whole_sky.azimuths,
   // When the latest scan's first sweep was first ordered.
-  began: ProofOnly<Moment> = proof_only(Moment.epoch()),
+  began: Moment = Moment.epoch(),
   is_surveying: Bool = false,
   // Whether the latest scan is an extra sweep.
   is_extra: Bool = false,
@@ -414,7 +414,7 @@ export fn Chooser.next_order(edit self, now: Moment, antenna: Position) -> Order
   if now >= departure {
     @request = @outstanding_request()
     whole_sky.mark_targets(edit @tracks, @settings.survey.tilts, @settings.forbidden)
-    (@remaining, @azimuths, @began) = (@survey, whole_sky.azimuths, proof_only(now))
+    (@remaining, @azimuths, @began) = (@survey, whole_sky.azimuths, now)
     (@reported, @has_gap, @is_extra) = (proof_only([]), proof_only(false), false)
     @is_surveying = true
     return :survey(@remaining[0])
@@ -429,7 +429,7 @@ export fn Chooser.next_order(edit self, now: Moment, antenna: Position) -> Order
   @request = @outstanding_request()
   if @request is some(sweep) and opening.fit([sweep], @settings.antenna) is not none {
     mark_no_targets(edit @tracks)
-    (@remaining, @azimuths, @began, @request) = ([sweep], sweep.azimuths, proof_only(now), none)
+    (@remaining, @azimuths, @began, @request) = ([sweep], sweep.azimuths, now, none)
     (@reported, @has_gap, @is_extra) = (proof_only([]), proof_only(false), true)
     return :sector(@remaining[0])
   }
@@ -444,7 +444,7 @@ export fn Chooser.next_order(edit self, now: Moment, antenna: Position) -> Order
   }
 
   scan.sector.mark_targets(edit @tracks, @settings.sectors.pattern.tilts, @settings.forbidden)
-  (@remaining, @azimuths, @began) = (scan.sweeps, scan.sector.azimuths, proof_only(now))
+  (@remaining, @azimuths, @began) = (scan.sweeps, scan.sector.azimuths, now)
   (@reported, @has_gap, @is_extra) = (proof_only([]), proof_only(false), false)
   :sector(@remaining[0])
 }
@@ -456,7 +456,8 @@ spec fn Chooser.is_free_for_cells(self, opening: Opening) -> Bool {
 }
 
 // Reports that the sweep that was ordered has been run to its end. If it was the last of its scan,
-// those of the scan's cells that still touch its sector count as scanned at `now`.
+// those of the scan's cells that still touch its sector count as scanned at `now`, unless the scan
+// took more than two survey periods.
 export fn Chooser.finish_sweep(edit self, now: Moment, sweep: Sweep) fails Refusal {
   claim fails == ((old self).is_past(now) or (old @remaining).first() != sweep)
   claim if fails { identical(self, old self) } else { @remaining == (old @remaining)[1..] }
@@ -511,7 +512,7 @@ export fn Chooser.finish_sweep(edit self, now: Moment, sweep: Sweep) fails Refus
   }
 
   @move_past(now, sweep)
-  if not @remaining.is_empty() { return }
+  if not @remaining.is_empty() or @is_scan_stale() { return }
 
   for _, edit track in @tracks {
     if track.is_counted_in(@azimuths) { track.last_scan = now }
@@ -838,8 +839,13 @@ export fn Chooser.cells_in_scan(self) -> List<CellId> {
   claim every i in 1..result.size { result[i - 1] < result[i] }
   claim if @has_gap or @is_extra { result.is_empty() }
 
-  if @remaining.is_empty() { return [] }
+  if @remaining.is_empty() or @is_scan_stale() { return [] }
   @tracks.keys().filter(id => @tracks[id].is_counted_in(@azimuths)).sorted()
+}
+
+// Returns whether the latest scan began too long ago to count for any cell.
+fn Chooser.is_scan_stale(self) -> Bool {
+  @latest_time is some(now) and now - @began > 2 * @settings.survey_period
 }
 
 // Returns when the next survey is due, given that the one that was due at `due` ended at `ended`.
