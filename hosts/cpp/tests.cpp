@@ -96,6 +96,20 @@ static void the_growing_cell_is_found_among_a_thousand() {
   EXPECT(swept.start <= 250'00 && 264'00 <= swept.start + swept.width && swept.width < 30'00);
 }
 
+struct TimedOrder {
+  radar::Order order;
+  double seconds;
+};
+
+// Measures the processor's time, so that a busy machine doesn't add to it.
+static TimedOrder timed_order(radar::Chooser &chooser, radar::Position antenna) {
+  std::clock_t start = std::clock();
+  auto order = chooser.next_order(0, antenna);
+  double seconds = double(std::clock() - start) / CLOCKS_PER_SEC;
+  EXPECT(order.kind != scanchooser_Order_survey);
+  return {order, seconds};
+}
+
 struct Crowd {
   int masts;
   // The cells begin within this many hundredths of a degree.
@@ -105,7 +119,7 @@ struct Crowd {
   bool is_followed = false;
 };
 
-// Returns the processor's time for one order among a thousand cells, so that a busy machine doesn't add to it.
+// Returns the time for one order among a thousand cells.
 static double seconds_to_choose(Crowd crowd) {
   std::vector<scanchooser_Zone> masts;
   for (int i = 0; i < crowd.masts; i++) masts.push_back({{i * 360'00 / crowd.masts, 1'00}, -90'00, 10'00});
@@ -121,9 +135,7 @@ static double seconds_to_choose(Crowd crowd) {
     if (crowd.is_followed) chooser.follow_cell(0, id, 60 * second);
   }
 
-  std::clock_t start = std::clock();
-  EXPECT(chooser.next_order(0, {0, 0}).kind != scanchooser_Order_survey);
-  return double(std::clock() - start) / CLOCKS_PER_SEC;
+  return timed_order(chooser, {0, 0}).seconds;
 }
 
 static void choosing_does_not_hold_up_the_survey() {
@@ -143,6 +155,52 @@ static void choosing_is_quick_in_any_crowd() {
       }
     }
   }
+}
+
+constexpr double most_seconds_to_choose = 1.3;
+
+// Reports a thousand cells whose starts are `spacing` apart, and expects a prompt clockwise sweep at 0.5°.
+static void expect_quick_choice(radar::Chooser &chooser, int spacing, radar::Position antenna, int from, int to) {
+  for (int i = 0; i < 1000; i++) {
+    chooser.report_cell(0, {radar::CellId(i), i * spacing, (1 + i % 19) * 100, (1 + i % 17) * 100, i % 31});
+  }
+
+  auto [order, seconds] = timed_order(chooser, antenna);
+  EXPECT(order.kind == scanchooser_Order_sector && order.sector.elevation == 50);
+  EXPECT(radar::start_of(order.sector).azimuth == from && radar::end_of(order.sector).azimuth == to);
+  EXPECT(seconds <= most_seconds_to_choose);
+}
+
+// Returns tilts that rise in even steps to 15°.
+static std::vector<int64_t> even_tilts(int count) {
+  std::vector<int64_t> tilts;
+  for (int k = 1; k <= count; k++) tilts.push_back(k * 15'00 / count);
+  return tilts;
+}
+
+static void choosing_is_quick_with_a_horizon_listed_by_the_degree() {
+  std::vector<scanchooser_Zone> zones;
+  for (int k = 0; k < 360; k++) zones.push_back({{k * 1'00, 1'00}, -90'00, k % 4 * 1'00});
+  auto tilts = even_tilts(30);
+  auto settings = site_settings();
+  settings.survey_period = 900 * second;
+  settings.forbidden = {zones.data(), zones.size(), 0};
+  settings.sectors.pattern.tilts = {tilts.data(), tilts.size(), 0};
+
+  radar::Chooser chooser(settings, 600 * second);
+  expect_quick_choice(chooser, 36, {0, 0}, 28'01, 28'99);
+}
+
+static void choosing_is_quick_with_a_slow_dish_straight_up() {
+  std::vector<scanchooser_Zone> zones;
+  for (int k = 0; k < 30; k++) zones.push_back({{k * 12'00, 2'00}, -90'00, (1 + k % 10) * 1'00});
+  auto settings = site_settings();
+  settings.survey_period = 900 * second;
+  settings.forbidden = {zones.data(), zones.size(), 0};
+  settings.antenna.elevation.top_speed = 2'00;
+
+  radar::Chooser chooser(settings, 240 * second);
+  expect_quick_choice(chooser, 9, {0, 90'00}, 2'01, 11'99);
 }
 
 static void a_refused_call_leaves_the_chooser_working() {
@@ -338,6 +396,8 @@ int main() {
   the_growing_cell_is_found_among_a_thousand();
   choosing_is_quick_in_any_crowd();
   choosing_does_not_hold_up_the_survey();
+  choosing_is_quick_with_a_horizon_listed_by_the_degree();
+  choosing_is_quick_with_a_slow_dish_straight_up();
   a_refused_call_leaves_the_chooser_working();
   no_argument_ends_the_process();
   a_blank_sweep_is_refused();
