@@ -203,6 +203,44 @@ static void choosing_is_quick_with_a_slow_dish_straight_up() {
   expect_quick_choice(chooser, 9, {0, 90'00}, 2'01, 11'99);
 }
 
+// Draws a site, a thousand cells, the time that's left and where the dish points, and times one order.
+static double seconds_to_choose_at_random(unsigned seed) {
+  std::mt19937 random(seed);
+  auto below = [&](int limit) { return int64_t(random() % limit); };
+  auto one_of = [&](std::vector<int> values) { return values[below(values.size())]; };
+
+  std::vector<scanchooser_Zone> zones;
+  int spacing = one_of({1'00, 1'00, 12'00, 180'00}), width = spacing / one_of({1, 6}), height = one_of({4'00, 10'00});
+  for (int start = 0; start < 360'00; start += spacing) zones.push_back({{start, width}, -90'00, below(height)});
+  auto tilts = even_tilts(one_of({9, 20, 30}));
+
+  auto settings = site_settings();
+  settings.survey_period = 3 * 3600 * second;
+  settings.forbidden = {zones.data(), zones.size(), 0};
+  settings.sectors.pattern.tilts = {tilts.data(), tilts.size(), 0};
+  settings.antenna.elevation.top_speed = one_of({50, 2'00, 15'00});
+  if (below(3) == 0) settings.antenna.azimuth.top_speed = settings.survey.speed = settings.sectors.pattern.speed = 2'00;
+
+  // The dish can always reach the survey's start in less time than this.
+  radar::Chooser chooser(settings, (200 + below(one_of({200, 2000}))) * second);
+  int spread = one_of({1, 90'00, 360'00});
+  bool is_followed = below(3) == 0;
+  for (radar::CellId id = 0; id < 1000; id++) {
+    chooser.report_cell(0, {id, below(spread), below(20'00), below(18'00), below(30)});
+    if (is_followed) chooser.follow_cell(0, id, 60 * second);
+  }
+
+  return timed_order(chooser, {below(360'00), one_of({0, 90'00})}).seconds;
+}
+
+static void choosing_is_quick_at_any_site() {
+  for (unsigned seed = 0; seed < 150; seed++) {
+    double seconds = seconds_to_choose_at_random(seed);
+    if (seconds > most_seconds_to_choose) std::printf("site %u took %.1f s\n", seed, seconds);
+    EXPECT(seconds <= most_seconds_to_choose);
+  }
+}
+
 static void a_refused_call_leaves_the_chooser_working() {
   radar::Chooser chooser(site_settings(), 0);
   radar::Sweep sweep = chooser.next_order(second, east).survey;
@@ -396,6 +434,7 @@ int main() {
   the_growing_cell_is_found_among_a_thousand();
   choosing_is_quick_in_any_crowd();
   choosing_does_not_hold_up_the_survey();
+  choosing_is_quick_at_any_site();
   choosing_is_quick_with_a_horizon_listed_by_the_degree();
   choosing_is_quick_with_a_slow_dish_straight_up();
   a_refused_call_leaves_the_chooser_working();
