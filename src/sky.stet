@@ -92,6 +92,22 @@ pub fn Arc.widened(self, margin: Width) -> Arc {
   Arc { start: turned(@start, i32(-margin)), width: min(@width + 2 * margin, full_turn) }
 }
 
+// Returns what's left of the arcs outside `hole`, in the same order.
+fn all_without(arcs: [Arc], hole: Arc) -> List<Arc> {
+  claim every azimuth in 0..full_turn {
+    any_covers(result, azimuth) == (any_covers(arcs, azimuth) and not covers(hole, azimuth))
+  }
+
+  // A hole misses most of them, so making a list for each would take most of the time.
+  var pieces = List<Arc>()
+  pieces.reserve(arcs.size)
+  for arc in arcs {
+    if arc.overlaps(hole) { pieces.append(arc.without(hole)) } else { pieces.push(arc) }
+  }
+
+  pieces
+}
+
 // Returns what's left of the arc outside `hole`, in clockwise order.
 fn Arc.without(self, hole: Arc) -> List<Arc> {
   claim every azimuth in 0..full_turn {
@@ -136,8 +152,8 @@ pub fn open_arcs(arc: Arc, elevation: Elevation, zones: [Zone]) -> List<Arc> {
 
   var pieces: List<Arc> = [arc]
   for zone in zones {
-    if zone.azimuths_at(elevation) is some(hole) {
-      pieces = pieces.flat_map(piece => piece.without(hole))
+    if zone.azimuths_at(elevation) is some(hole) and hole.overlaps(arc) {
+      pieces = all_without(pieces, hole)
     }
   }
 
