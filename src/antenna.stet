@@ -106,6 +106,11 @@ pub fn Antenna.travel_time(self, from: Pointing, to: Pointing) -> Duration {
   max(turning, tilting) + @settling
 }
 
+// Returns the time to run a sweep of this width, once the antenna is ready at its start.
+pub fn Antenna.run_time(self, width: Width, speed: Speed) -> Duration {
+  Axis { ..@azimuth, top_speed: speed }.time_to_turn(width)
+}
+
 // Returns the time to travel to a sweep and run it.
 pub fn Antenna.sweep_time(self, from: Pointing, sweep: Sweep) -> Duration {
   spec travel = @travel_time(from, sweep.start()).micros()
@@ -113,8 +118,7 @@ pub fn Antenna.sweep_time(self, from: Pointing, sweep: Sweep) -> Duration {
   claim if result.micros() < endless { can_run(self, sweep, result.micros() - travel) }
   claim not can_run(self, sweep, result.micros() - travel - 2)
 
-  scanning = Axis { ..@azimuth, top_speed: sweep.speed }
-  @travel_time(from, sweep.start()) + scanning.time_to_turn(sweep.azimuths.width)
+  @travel_time(from, sweep.start()) + @run_time(sweep.azimuths.width, sweep.speed)
 }
 
 // Returns the time to run the sweeps in order, with the travel to each.

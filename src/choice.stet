@@ -5,9 +5,10 @@ import ./cells { Cell, Track, Tracks }
 import ./scans { is_allowed, plan }
 import ./sectors {
   Candidate, Sector, counts_for, is_in_view, is_swept, is_visible, lone_sector, sectors_from,
-  tilts_up_to,
+  tilts_up_to, widest_of,
 }
 import ./settings { Settings }
+import ./sieve { Sieve }
 import ./sky { Azimuth, lies_within }
 
 // The time that's free for sector scans. The antenna is at `from` now, and has to be ready at `to`
@@ -133,13 +134,12 @@ pub fn best_scan(
       every i in 0..first { takes_too_long(cells[i], opening, settings, deadline) }
     }
 
-    var bound: TimeBound? = none
-    for step, candidate in sectors_from(cells, urgencies, first, settings.sectors) {
+    candidates = sectors_from(cells, urgencies, first, settings.sectors)
+    var sieve = Sieve(widest_of(candidates))
+    for step, candidate in candidates {
       invariant if best is none and step > 0 {
         takes_too_long(cells[first], opening, settings, deadline)
       }
-
-      invariant step > 0 or bound is none
 
       sector = candidate.sector
       prove counts_for(sector, cells[first], pattern.tilts, settings.forbidden)
@@ -147,14 +147,14 @@ pub fn best_scan(
         counts_for(sector, track.cell, pattern.tilts, settings.forbidden)
       }
 
-      // Planning is slow, so it's skipped for a sector that can't fit or can't win.
-      if bound is some(known) and known.applies_to(sector) {
-        if known.least > longest { continue }
-        if score_of(candidate, known.least) <= best_score { continue }
-      }
+      // A cell's own sector is always planned, so that the radar never waits on the sieve's word.
+      may_win = step == 0 or sieve.passes(sector, opening, settings, time => {
+        time <= longest and score_of(candidate, time) > best_score
+      })
+
+      if not may_win { continue }
 
       sweeps = plan_sector(sector, settings, opening.from.azimuth)
-      bound = TimeBound(sector, sweeps, settings.antenna)
       time = opening.fit(sweeps, settings.antenna) else continue
       if time > longest { continue }
       score = score_of(candidate, time)
@@ -168,27 +168,6 @@ pub fn best_scan(
 }
 
 pub fn earlier(time: Moment, other: Moment?) -> Moment { min(time, other else time) }
-
-// The part of a sector's time that doesn't depend on which end each tilt begins at. A wider or
-// taller sector with the same start sweeps, skips and climbs at least as much, so it's no quicker.
-pub type TimeBound { sector: Sector, pub readonly least: Duration }
-
-pub fn TimeBound.new(sector: Sector, sweeps: [Sweep], antenna: Antenna) -> TimeBound {
-  var least = 0s
-  for index, sweep in sweeps {
-    var from = if index == 0 { sweep.start() } else { sweeps[index - 1].end() }
-    if from.elevation != sweep.elevation { from.azimuth = sweep.start().azimuth }
-    least += antenna.sweep_time(from, sweep)
-  }
-
-  TimeBound { sector, least }
-}
-
-pub fn TimeBound.applies_to(self, other: Sector) -> Bool {
-  other.azimuths.start == @sector.azimuths.start
-    and other.azimuths.width >= @sector.azimuths.width
-    and other.top >= @sector.top
-}
 
 fn score_of(candidate: Candidate, time: Duration) -> F64 {
   candidate.urgency / max(time, least_cost).float_seconds()

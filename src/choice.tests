@@ -144,22 +144,3 @@ test "the chosen scan is the best that any group of neighbors could have" (
     expect scans.any(((sweeps, score)) => sweeps == chosen?.sweeps and score > best * (1.0 - 1e-9))
   }
 }
-
-test "no scan is quicker than a bound that applies to it" (
-  planned: Sector,
-  other: Sector,
-  zones: [Arc; 3],
-  antenna: Antenna,
-  from: Pointing,
-) {
-  forbidden = List.filled_by(3, i => Zone { azimuths: zones[i], lowest: i * 100, highest: 300 })
-  settings = Settings { ..site, antenna: each(site.antenna, antenna), forbidden }
-  bound = TimeBound(planned, plan_sector(planned, settings, from.azimuth), settings.antenna)
-
-  var sector = other
-  sector.azimuths.start = each(planned, other).azimuths.start
-  if bound.applies_to(sector) {
-    sweeps = plan_sector(sector, settings, from.azimuth)
-    expect bound.least <= settings.antenna.scan_time(sweeps.first()?.start() else from, sweeps)
-  }
-}

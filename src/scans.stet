@@ -1,6 +1,6 @@
 // Lays out the sweeps of a scan, which passes over the same azimuths at several elevations.
 
-import ./antenna { Pointing, Speed, Sweep, beam_azimuth, separation }
+import ./antenna { Pointing, Speed, Sweep, Turn, beam_azimuth, separation }
 import ./sky {
   Arc, Azimuth, Elevation, Zone, any_covers, covers, full_turn, is_forbidden, lies_within,
   open_arcs,
@@ -91,12 +91,17 @@ pub fn plan(
   sweeps
 }
 
-// Returns a sweep for each arc. They begin at whichever end of the row is nearer to `from`, so that
-// a scan zigzags instead of flying back after each tilt.
+// Returns which way to sweep a row that runs clockwise from `left` to `right`. It begins at the end
+// that's nearer to `from`, so that a scan zigzags instead of flying back after each tilt.
+pub fn turn_across(left: Azimuth, right: Azimuth, from: Azimuth) -> Turn {
+  if separation(from, left) <= separation(from, right) { :clockwise } else { :anticlockwise }
+}
+
+// Returns a sweep for each arc of a row.
 fn cross(arcs: [Arc], elevation: Elevation, speed: Speed, from: Azimuth) -> List<Sweep> {
   first = arcs.first() else return []
   last = arcs[arcs.size - 1]
-  if separation(from, first.start) <= separation(from, last.end()) {
+  if turn_across(first.start, last.end(), from) is :clockwise {
     arcs.map(azimuths => Sweep { azimuths, elevation, turn: :clockwise, speed })
   } else {
     arcs.reversed().map(azimuths => Sweep { azimuths, elevation, turn: :anticlockwise, speed })

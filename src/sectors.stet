@@ -96,6 +96,18 @@ pub fn sectors_from(
   candidates
 }
 
+// Returns the azimuths of the widest of the sectors that begin with one cell.
+pub fn widest_of(candidates: [Candidate]) -> Arc {
+  require not candidates.is_empty()
+
+  var widest = candidates[0].sector.azimuths
+  for candidate in candidates {
+    widest.width = max(widest.width, candidate.sector.azimuths.width)
+  }
+
+  widest
+}
+
 // Returns the cells that the width limit lets `cells[first]` share a sector with, in order of their
 // reach. One that a scan of that cell takes in anyway needs no more room.
 fn followers_of(

@@ -85,6 +85,13 @@ pub fn Arc.overlaps(self, other: Arc) -> Bool {
     or clockwise_angle(other.start, @start) <= other.width
 }
 
+// Returns the arc's azimuth that's nearest to this one.
+pub fn Arc.nearest_to(self, azimuth: Azimuth) -> Azimuth {
+  past_end = clockwise_angle(@start, azimuth) - @width
+  if past_end <= 0 { return azimuth }
+  if past_end < clockwise_angle(azimuth, @start) { @end() } else { @start }
+}
+
 // Adds `margin` at each end, up to a full circle.
 pub fn Arc.widened(self, margin: Width) -> Arc {
   claim result.contains(self)

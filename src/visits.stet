@@ -1,10 +1,13 @@
 // Picks the scan for followed cells that are due, which comes before any ordinary sector scan.
 
 import ./cells { Cell, CellId, Track, Tracks, only_following_differs }
-import ./choice { Opening, SectorScan, TimeBound, can_be_ordered, plan_sector, takes_too_long }
+import ./choice { Opening, SectorScan, can_be_ordered, plan_sector, takes_too_long }
 import ./following { Following }
-import ./sectors { Sector, SectorRules, counts_for, holds, is_in_view, is_visible, sectors_from }
+import ./sectors {
+  Sector, SectorRules, counts_for, holds, is_in_view, is_visible, sectors_from, widest_of,
+}
 import ./settings { Settings }
+import ./sieve { Sieve }
 
 // `core` is the part of the scan's sector that's between the margins. The visit holds the cells
 // that are inside that.
@@ -111,19 +114,18 @@ fn visit_to(cell: Cell, cells: [Cell], opening: Opening, settings: Settings) -> 
   // The cell's own scan starts with a count of 0, so that it only wins a tie in its proper turn.
   var best = Visit(core_of(cell), opening, settings), best_count = 0.0, best_time = 0s
   for first in 0..cells.size {
-    var bound: TimeBound? = none
-    for candidate in sectors_from(cells, ones, first, rules) {
+    candidates = sectors_from(cells, ones, first, rules)
+    var sieve = Sieve(widest_of(candidates).widened(settings.sectors.margin))
+    for candidate in candidates {
       (core, count) = (candidate.sector, candidate.urgency)
       if count < best_count or not core.takes_in(cell, rules.pattern.tilts) { continue }
 
-      // Planning is slow, so it's skipped for a sector that can't fit or can't win.
-      if bound is some(known) and known.applies_to(core.widened(settings.sectors.margin)) {
-        if known.least > opening.survey_due - opening.now { continue }
-        if count == best_count and known.least >= best_time { continue }
-      }
+      sector = core.widened(settings.sectors.margin)
+      may_win =
+        sieve.passes(sector, opening, settings, time => count > best_count or time < best_time)
+      if not may_win { continue }
 
       visit = Visit(core, opening, settings)
-      bound = TimeBound(visit.scan.sector, visit.scan.sweeps, settings.antenna)
       time = opening.fit(visit.scan.sweeps, settings.antenna) else continue
       if count > best_count or time < best_time {
         (best, best_count, best_time) = (visit, count, time)
