@@ -789,12 +789,6 @@ fn Chooser.outstanding_request(self) -> Sweep? {
 fn Chooser.has_time_for(self, sweep: Sweep) -> Bool {
   claim result == fits_between_surveys(sweep, @survey, @settings) by {
     travel_comes_first(@settings.antenna, sweep.end(), @survey)
-    prove (@survey + [sweep])[..@survey.size] == @survey
-    prove scan_micros(@settings.antenna, sweep.end(), @survey + [sweep])
-      == scan_micros(@settings.antenna, sweep.end(), @survey)
-        + @settings.antenna.sweep_time(@survey[@survey.size - 1].end(), sweep).micros()
-    prove @settings.antenna.travel_time(@survey[0].start(), @survey[0].start())
-      == @settings.antenna.settling
   }
 
   // Starting from the sweep's own end counts the travel on to the survey.
