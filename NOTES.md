@@ -1,11 +1,7 @@
 # Notes
 
 ## Open questions
-- Should an extra sweep that touches a forbidden zone be run with that part cut out? The ticket asks
-  for one sweep, and refuses a request that can't be carried out, so for now it's refused whole.
-- Should an extra sweep that doesn't fit before the survey hold up visits and ordinary scans? The
-  ticket puts it ahead of them, but rule 2 keeps it back until the survey has ended. For now they use
-  the time that's left, as they do when a due cell doesn't fit.
+None.
 
 ## What must always hold
 1. The radar is never told to transmit in a forbidden direction, in a sector, a survey or an extra
@@ -91,8 +87,9 @@
   interrupts no scan, pays no heed to due times, and is for no cell, even one that it passes over.
 - A request is refused if any of its sweep is forbidden, even an edge. It's also refused if it's
   estimated not to fit between two surveys that are on time, however far off the next survey is.
-- One request waits at a time, until it's first ordered, withdrawn or replaced by one that's accepted.
+- One request waits at a time, until it's ordered, withdrawn or replaced by one that's accepted.
   Withdrawing does nothing if none is waiting, and neither that nor a new request stops one under way.
 - A request that doesn't fit before the survey goes on waiting, and holds nothing up.
 - An extra sweep that isn't passed back is ordered again for as long as it fits before the survey. One
   that's dropped goes back to waiting at that order, even if there was a withdrawal while it was under way.
+  If another request is waiting by then, it's forgotten instead.

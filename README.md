@@ -98,6 +98,8 @@ cell, even one that it passes over. Only one request waits at a time, so a new o
 
 - **An extra sweep can make a visit late.** It pays no heed to due times, and on the demo's radar the
   circle takes about 40 s with the travel up and down.
+- **A request may point below the horizon, and only a zone keeps it off the ground.** The demo has no
+  such zone. Add a full circle from -90° up to just under the lowest elevation that's safe.
 - It never makes a survey late. A request that doesn't fit before the survey waits until after it, and
   other scans go on meanwhile.
 - One that isn't passed back is dropped once it no longer fits, or the survey begins, and goes back to
@@ -142,9 +144,23 @@ formed from the due cells in view alone. Of those that fit and hold that cell, t
 most of them wins, and then the quickest. Between visits, an ordinary scan begins only if it's
 estimated to end by the next due time of a followed cell in view. If none would, the radar waits.
 
-Choosing took 2 ms among 100 cells and 70 ms among 1,000, or 15 ms and 0.35 s with 30 zones. The worst
-that was found, with no limit on a sector's width either, was 1.3 s. With all 1,000 followed and due, a
-visit took 25 ms to choose, and 0.6 s at worst. NOTES.md has the smaller rules.
+NOTES.md has the smaller rules.
+
+## How long choosing takes
+These are the times for one order on one test machine, and **they're no bound.** Time your own site on
+your own computer, **with the dish straight up too,** as it is after the calibration circle.
+
+| Site | Cells | Time |
+|-|-:|-:|
+| The demo's motors and tilts, with two zones | 100 | under 1 ms |
+| The same | 1,000 | 20 ms |
+| 30 zones, with the dish straight up and tilting at 2° a second | 1,000 | 20 ms |
+| A horizon of 360 zones, with 30 tilts | 1,000 | 0.1 s |
+| The same | 10,000 | 2.3 s |
+| A horizon of 3,600 zones, with 30 tilts | 1,000 | 1.1 s |
+
+A search among skies of 1,000 cells, with up to 360 zones and 30 tilts, slow motors and no limit on a
+sector's width, found none that took over 0.7 s, whether or not they were all followed.
 
 ## What's proved
 A scan *fits* if it, and the travel on to the survey's start, are estimated to end before the survey is
@@ -171,7 +187,8 @@ For all settings, and any sequence of calls, as long as the times stay within th
   for the survey if that's sooner.
 - **Requests.** When a new sector scan is to be chosen, it's the extra sweep if a request is waiting and
   fits. A request waits until then, unless you withdraw or replace it. Any that's waiting is estimated
-  to fit between two surveys that are on time.
+  to fit between two surveys that are on time. One that's accepted is always waiting or under way, until
+  it's finished, given up, withdrawn or replaced.
 - **Extra sweeps.** One has the angles that were requested, and runs clockwise at the speed of sector
   scans. It's for no cell, and changes no last scan time or due time. Once it's finished or given up,
   it isn't ordered again without a new request. If it's dropped, it goes back to waiting at that order,
@@ -214,9 +231,11 @@ sweeps.
 
 ## What's only tested
 - How neighbors are combined, and which of the sectors that fit wins. A model tries every group of six
-  generated cells, and the chosen scan has to be its best.
+  generated cells, and the chosen scan has to be its best. The shortcut that rules most sectors out is
+  compared with planning them.
 - Which due neighbors share a visit. A second model tries every group of the due cells among six.
-- That choosing is quick, among 1,000 cells, with none or all of them followed.
+- That choosing is quick, among 1,000 cells, with none or all of them followed. The sites include
+  detailed horizons, slow motors and a dish that's straight up.
 - That a scan zigzags upward, and that among zones that rise from the ground, a survey only stops at
   one or after a whole circle. A plan isn't always the quickest possible.
 - That a whole run begins each survey on time, and between surveys, each visit to a lone followed cell.
