@@ -1,5 +1,9 @@
 // Checks how extra sweeps are requested and run, on the demo's radar.
 
+import ./helpers {
+  back_over_cell_1, cell_1, cell_2, clockwise, follow, over_cell_1, over_cell_2, parked,
+  sector_order, survey_from, survey_order, with_cells,
+}
 import ./scanchooser { Chooser }
 import ./site { at, demo_site }
 import ./src/antenna { Sweep }
@@ -7,22 +11,11 @@ import ./src/reports { Detection, Position, Request }
 import ./src/settings { Settings }
 import ./src/sky { Arc }
 
-const parked = Position { azimuth: 0, elevation: 0 }
-
-const cell_1 = Detection { id: 1, start: 6000, width: 1000, top: 100, growth: 25 }
-const cell_2 = Detection { id: 2, start: 12_000, width: 1000, top: 100, growth: 0 }
-
 const gauges = Request { start: 10_000, width: 2000, elevation: 300 }
 const calibration = Request { start: 36_000, width: 36_000, elevation: 9000 }
 
-fn with_two_cells(settings: Settings = demo_site) -> Chooser {
-  var chooser = Chooser.new(settings, at(300s))
-  for cell in [cell_1, cell_2] { chooser.report_cell(at(0s), cell) }
-  chooser
-}
-
 test "a request waits until it's withdrawn, and withdrawing again does nothing" {
-  var chooser = with_two_cells()
+  var chooser = with_cells([cell_1, cell_2])
   expect not chooser.is_request_waiting()
   chooser.request_sweep(each(gauges, calibration, Request { ..gauges, width: 0, elevation: -8999 }))
   expect chooser.is_request_waiting()
@@ -33,7 +26,7 @@ test "a request waits until it's withdrawn, and withdrawing again does nothing" 
 }
 
 test "a request with an angle out of range is refused" {
-  var chooser = with_two_cells()
+  var chooser = with_cells([cell_1, cell_2])
   (least, most) = (Int.min_value(), Int.max_value())
   bad = each(
     Request { ..gauges, start: -1 },
@@ -63,139 +56,122 @@ test "a request that touches a zone is refused, and one that just misses it isn'
     ),
     (Request { ..calibration, elevation: 1000 }, Request { ..calibration, elevation: 1001 }),
   )
-  var chooser = with_two_cells()
+  var chooser = with_cells([cell_1, cell_2])
   expect chooser.request_sweep(touching) fails :forbidden_direction
   expect not chooser.is_request_waiting()
   chooser.request_sweep(missing)
   expect chooser.is_request_waiting()
 }
 
-const over_gauges = Sweep {
-  azimuths: Arc { start: 10_000, width: 2000 },
-  elevation: 300,
-  turn: :clockwise,
-  speed: 1600,
-}
-
-// The first sweeps of the scans of cells 1 and 2.
-const over_cell_1 = Sweep {
-  ..over_gauges,
-  azimuths: Arc { start: 5800, width: 1400 },
-  elevation: 50,
-}
-
-const over_cell_2 = Sweep { ..over_cell_1, azimuths: Arc { start: 11_800, width: 1400 } }
-
-fn Chooser.order(edit self, now: Duration, antenna: Position = parked) -> Sweep {
-  :sector(sweep) = @next_order(at(now), antenna) else panic("no sector was ordered")
-  sweep
-}
+const over_gauges = clockwise(10_000, 12_000, 300)
 
 test "the calibration circle comes first, is for no cell, and is run once" {
-  var chooser = with_two_cells()
+  var chooser = with_cells([cell_1, cell_2])
   chooser.request_sweep(calibration)
-  circle = chooser.order(0s)
+  circle = sector_order(edit chooser, 0s)
   expect circle
     == Sweep { ..over_gauges, azimuths: Arc { start: 0, width: 36_000 }, elevation: 9000 }
   expect not chooser.is_request_waiting() and chooser.cells_in_scan().is_empty()
 
   chooser.finish_sweep(at(30s), circle)
   expect chooser.finish_sweep(at(30s), circle) fails :not_ordered
-  expect chooser.order(30s) == over_cell_1
+  expect sector_order(edit chooser, 30s) == over_cell_1
 }
 
 test "an extra sweep doesn't count for a cell that it passes over" {
-  var chooser = with_two_cells()
+  var chooser = with_cells([cell_1, cell_2])
   chooser.report_cell(at(0s), Detection { ..cell_1, top: 50 })
 
   // Nor does it if the scan before it was for that cell.
   if each(false, true) {
-    expect chooser.order(0s) == over_cell_1
+    expect sector_order(edit chooser, 0s) == over_cell_1
     chooser.finish_sweep(at(0s), over_cell_1)
   }
 
   chooser.request_sweep(Request { start: 5000, width: 3000, elevation: 50 })
-  sweep = chooser.order(0s)
-  expect sweep == Sweep { ..over_cell_1, azimuths: Arc { start: 5000, width: 3000 } }
+  sweep = sector_order(edit chooser, 0s)
+  expect sweep == clockwise(5000, 8000, 50)
   expect chooser.cells_in_scan().is_empty()
   chooser.finish_sweep(at(7s), sweep)
   expect chooser.last_scan(1) == at(0s)
 }
 
 test "a request waits for the scan that's under way, which still counts" {
-  var chooser = with_two_cells()
-  expect chooser.order(0s) == over_cell_1
+  var chooser = with_cells([cell_1, cell_2])
+  expect sector_order(edit chooser, 0s) == over_cell_1
   chooser.request_sweep(gauges)
   chooser.finish_sweep(at(6s), over_cell_1)
 
-  back = Sweep { ..over_cell_1, elevation: 150, turn: :anticlockwise }
-  expect chooser.order(6s) == back and chooser.is_request_waiting()
-  chooser.finish_sweep(at(9s), back)
+  expect sector_order(edit chooser, 6s) == back_over_cell_1 and chooser.is_request_waiting()
+  chooser.finish_sweep(at(9s), back_over_cell_1)
   expect chooser.last_scan(1) == at(9s)
-  expect chooser.order(9s) == over_gauges
+  expect sector_order(edit chooser, 9s) == over_gauges
 }
 
 test "an extra sweep comes before a visit, and runs clockwise wherever the antenna is" {
-  var chooser = with_two_cells()
-  chooser.follow_cell(at(0s), 2, 60s.micros())
+  var chooser = with_cells([cell_1, cell_2])
+  follow(edit chooser, 0s, 2, 60s)
   chooser.request_sweep(gauges)
-  expect chooser.order(0s, Position { ..parked, azimuth: 12_500 }) == over_gauges
+  expect sector_order(edit chooser, 0s, Position { ..parked, azimuth: 12_500 }) == over_gauges
   expect chooser.following(2)?.due == at(0s)
 
   chooser.finish_sweep(at(8s), over_gauges)
-  expect chooser.order(8s) == over_cell_2 and chooser.following(2)?.due == at(68s)
+  expect sector_order(edit chooser, 8s) == over_cell_2 and chooser.following(2)?.due == at(68s)
 }
 
 test "an extra sweep may run past a due time, where an ordinary scan may not" {
-  var chooser = with_two_cells()
-  chooser.follow_cell(at(0s), 2, 60s.micros())
-  for time in [8s, 11s] { chooser.finish_sweep(at(time), chooser.order(time)) }
+  var chooser = with_cells([cell_1, cell_2])
+  follow(edit chooser, 0s, 2, 60s)
+  for time in [8s, 11s] {
+    chooser.finish_sweep(at(time), sector_order(edit chooser, time))
+  }
+
   expect chooser.next_order(at(67s), parked) == :wait(at(68s))
   chooser.request_sweep(gauges)
-  expect chooser.order(67s) == over_gauges and chooser.following(2)?.due == at(68s)
+  expect sector_order(edit chooser, 67s) == over_gauges and chooser.following(2)?.due == at(68s)
 }
 
 test "a new request replaces the one that's waiting, and a withdrawal leaves neither" {
-  var chooser = with_two_cells()
+  var chooser = with_cells([cell_1, cell_2])
   chooser.request_sweep(gauges)
   chooser.request_sweep(Request { start: 24_000, width: 1000, elevation: 700 })
   if each(true, false) {
-    sweep = chooser.order(0s)
-    expect sweep
-      == Sweep { ..over_gauges, azimuths: Arc { start: 24_000, width: 1000 }, elevation: 700 }
+    sweep = sector_order(edit chooser, 0s)
+    expect sweep == clockwise(24_000, 25_000, 700)
     chooser.finish_sweep(at(8s), sweep)
-    expect chooser.order(8s) == over_cell_1
+    expect sector_order(edit chooser, 8s) == over_cell_1
   } else {
     for _ in 0..2 { chooser.withdraw_request() }
-    expect not chooser.is_request_waiting() and chooser.order(0s) == over_cell_1
+    expect not chooser.is_request_waiting() and sector_order(edit chooser, 0s) == over_cell_1
   }
 }
 
 test "an extra sweep is ordered again until it's given up, and then only if it's requested again" {
-  var chooser = with_two_cells()
+  var chooser = with_cells([cell_1, cell_2])
   chooser.request_sweep(gauges)
-  expect chooser.order(0s) == over_gauges
+  expect sector_order(edit chooser, 0s) == over_gauges
   if each(false, true) { chooser.withdraw_request() }
-  expect chooser.order(2s) == over_gauges
+  expect sector_order(edit chooser, 2s) == over_gauges
 
   is_requested_again = each(false, true)
   if is_requested_again { chooser.request_sweep(gauges) }
   chooser.give_up_sweep(at(4s), over_gauges)
-  expect chooser.order(4s) == if is_requested_again { over_gauges } else { over_cell_1 }
+  expect sector_order(edit chooser, 4s)
+    == if is_requested_again { over_gauges } else { over_cell_1 }
 }
 
 test "a new request doesn't replace an extra sweep that's under way" {
-  var chooser = with_two_cells()
+  var chooser = with_cells([cell_1, cell_2])
   chooser.request_sweep(gauges)
-  expect chooser.order(0s) == over_gauges
+  expect sector_order(edit chooser, 0s) == over_gauges
   chooser.request_sweep(calibration)
-  expect chooser.order(2s) == over_gauges and chooser.is_request_waiting()
+  expect sector_order(edit chooser, 2s) == over_gauges and chooser.is_request_waiting()
   chooser.finish_sweep(at(8s), over_gauges)
-  expect chooser.order(8s).elevation == 9000
+  expect sector_order(edit chooser, 8s).elevation == 9000
 }
 
 test "a request that's refused leaves the one that's waiting" {
-  var chooser = with_two_cells()
+  var chooser = with_cells([cell_1, cell_2])
   chooser.request_sweep(gauges)
   most = Int.max_value()
   for bad in [
@@ -208,51 +184,41 @@ test "a request that's refused leaves the one that's waiting" {
   }
 
   expect chooser.request_sweep(Request { ..gauges, start: 0 }) fails :forbidden_direction
-  expect chooser.order(0s) == over_gauges
-}
-
-// Reports a survey's seven sweeps 15 s apart, from 300 s to 405 s.
-fn Chooser.run_survey(edit self) {
-  for index in 0..7 {
-    now = at(300s + index * 15s)
-    :survey(sweep) = @next_order(now, parked) else panic("no survey was ordered")
-    @finish_sweep(now + 15s, sweep)
-  }
+  expect sector_order(edit chooser, 0s) == over_gauges
 }
 
 test "a request that doesn't fit holds nothing up, and is run after the survey" {
-  var chooser = with_two_cells()
+  var chooser = with_cells([cell_1, cell_2])
   is_following = each(false, true)
-  if is_following { chooser.follow_cell(at(0s), 2, 60s.micros()) }
+  if is_following { follow(edit chooser, 0s, 2, 60s) }
   chooser.request_sweep(calibration)
-  expect chooser.order(270s) == if is_following { over_cell_2 } else { over_cell_1 }
+  expect sector_order(edit chooser, 270s) == if is_following { over_cell_2 } else { over_cell_1 }
   expect chooser.next_order(at(290s), parked) is :wait(_)
 
-  chooser.run_survey()
+  _ = survey_from(edit chooser, 300s)
   expect chooser.is_request_waiting()
-  circle = chooser.order(405s)
+  circle = sector_order(edit chooser, 405s)
   expect circle.elevation == 9000
   chooser.finish_sweep(at(440s), circle)
   expect chooser.last_scan(each(u64(1), 2)) == at(405s)
 }
 
 test "an extra sweep that falls behind is dropped for the survey, and is run after it" {
-  var chooser = with_two_cells()
+  var chooser = with_cells([cell_1, cell_2])
   chooser.request_sweep(gauges)
-  expect chooser.order(280s) == over_gauges
+  expect sector_order(edit chooser, 280s) == over_gauges
   expect chooser.next_order(at(290s), parked) is :wait(_)
   expect chooser.finish_sweep(at(290s), over_gauges) fails :not_ordered
 
-  chooser.run_survey()
-  expect chooser.is_request_waiting() and chooser.order(405s) == over_gauges
+  _ = survey_from(edit chooser, 300s)
+  expect chooser.is_request_waiting() and sector_order(edit chooser, 405s) == over_gauges
 }
 
 // The circle is ordered at 260 s, and no longer fits at 264 s.
 fn with_circle_under_way() -> (Chooser, Sweep) {
-  var chooser = Chooser.new(demo_site, at(300s))
-  chooser.report_cell(at(0s), cell_1)
+  var chooser = with_cells([cell_1])
   chooser.request_sweep(calibration)
-  circle = chooser.order(260s)
+  circle = sector_order(edit chooser, 260s)
   expect circle.elevation == 9000
   (chooser, circle)
 }
@@ -265,35 +231,35 @@ test "an extra sweep waits again from the order that drops it, whatever was with
   }
 
   if each(true, false) {
-    expect chooser.order(264s) == over_cell_1
+    expect sector_order(edit chooser, 264s) == over_cell_1
   } else {
     expect chooser.next_order(at(300s), parked) is :survey(_)
   }
 
   expect chooser.is_request_waiting()
-  chooser.run_survey()
-  expect chooser.order(405s) == circle and not chooser.is_request_waiting()
+  _ = survey_from(edit chooser, 300s)
+  expect sector_order(edit chooser, 405s) == circle and not chooser.is_request_waiting()
 }
 
 test "an extra sweep that has gone back to waiting can be withdrawn" {
   var (chooser, _) = with_circle_under_way()
-  expect chooser.order(264s) == over_cell_1
+  expect sector_order(edit chooser, 264s) == over_cell_1
   chooser.withdraw_request()
-  chooser.run_survey()
-  expect chooser.order(405s) == over_cell_1
+  _ = survey_from(edit chooser, 300s)
+  expect sector_order(edit chooser, 405s) == over_cell_1
 }
 
 test "an extra sweep that's dropped is forgotten if another request is waiting" {
   var (chooser, _) = with_circle_under_way()
   chooser.request_sweep(gauges)
   if each(true, false) {
-    expect chooser.order(264s) == over_gauges and not chooser.is_request_waiting()
+    expect sector_order(edit chooser, 264s) == over_gauges and not chooser.is_request_waiting()
     chooser.finish_sweep(at(272s), over_gauges)
-    chooser.run_survey()
-    expect chooser.order(405s) == over_cell_1
+    _ = survey_from(edit chooser, 300s)
+    expect sector_order(edit chooser, 405s) == over_cell_1
   } else {
-    chooser.run_survey()
-    expect chooser.order(405s) == over_gauges and not chooser.is_request_waiting()
+    _ = survey_from(edit chooser, 300s)
+    expect sector_order(edit chooser, 405s) == over_gauges and not chooser.is_request_waiting()
   }
 }
 
@@ -305,8 +271,8 @@ test "an extra sweep that's passed back isn't made up, even if it no longer fitt
     chooser.finish_sweep(at(299s), circle)
   }
 
-  chooser.run_survey()
-  expect chooser.order(405s) == over_cell_1
+  _ = survey_from(edit chooser, 300s)
+  expect sector_order(edit chooser, 405s) == over_cell_1
 }
 
 // Its sector scans turn at 1° a second, so a circle takes longer than the survey's period.
@@ -317,11 +283,11 @@ fn slow_site() -> Settings {
 }
 
 test "a request that can never fit is refused, and leaves the one that's waiting" {
-  var chooser = with_two_cells(slow_site())
+  var chooser = with_cells([cell_1, cell_2], slow_site())
   chooser.request_sweep(gauges)
   width = each(36_000, 29_000, 24_008)
   expect chooser.request_sweep(Request { ..calibration, width }) fails :sweep_too_long
-  expect chooser.order(0s) == Sweep { ..over_gauges, speed: 100 }
+  expect sector_order(edit chooser, 0s) == Sweep { ..over_gauges, speed: 100 }
 }
 
 test "whether a request is too long doesn't depend on how far off the next survey is" {
@@ -338,7 +304,7 @@ test "whether a request is too long doesn't depend on how far off the next surve
 test "the widest request that's accepted only just fits after a survey that's on time" {
   settings = slow_site()
   var chooser = Chooser.new(settings, at(0s))
-  :survey(first) = chooser.next_order(at(-500ms), parked) else panic("no survey was ordered")
+  first = survey_order(edit chooser, -500ms)
 
   // Each request that's accepted replaces a narrower one.
   for width in 20_000..=26_000 {
@@ -346,17 +312,17 @@ test "the widest request that's accepted only just fits after a survey that's on
   }
 
   // The antenna has settled at the survey's start just as it's due.
-  var now = at(-500ms), pointing = first.start()
+  var now = -500ms, pointing = first.start()
   for _ in 0..7 {
-    :survey(sweep) = chooser.next_order(now, parked) else panic("no survey was ordered")
+    sweep = survey_order(edit chooser, now)
     now += settings.antenna.sweep_time(pointing, sweep)
     pointing = sweep.end()
-    chooser.finish_sweep(now, sweep)
+    chooser.finish_sweep(at(now), sweep)
   }
 
   // One more step of width would take about 10 ms.
   (delay, fits) = each((0s, true), (11ms, false))
   antenna = Position { azimuth: pointing.azimuth, elevation: pointing.elevation }
   expect chooser.is_request_waiting()
-  expect (chooser.next_order(now + delay, antenna) is :sector(_)) == fits
+  expect (chooser.next_order(at(now + delay), antenna) is :sector(_)) == fits
 }

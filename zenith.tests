@@ -1,38 +1,30 @@
 // Checks zones that reach straight up or down, on the demo's radar.
 
+import ./helpers { cell_1, over_cell_1, parked, sector_order, survey_order, with_cells }
 import ./scanchooser { Chooser }
 import ./site { at, demo_site }
-import ./src/antenna { Sweep }
-import ./src/reports { Detection, Position, Request }
+import ./src/reports { Detection, Request }
 import ./src/settings { Settings }
 import ./src/sky { Arc, Zone }
-
-const parked = Position { azimuth: 0, elevation: 0 }
 
 const wall = Zone { azimuths: Arc { start: 35_000, width: 2500 }, lowest: -9000, highest: 9000 }
 const walled_site = Settings { ..demo_site, forbidden: [wall] }
 
-fn with_cell(settings: Settings) -> Chooser {
-  var chooser = Chooser.new(settings, at(300s))
-  chooser.report_cell(at(0s), Detection { id: 1, start: 6000, width: 1000, top: 100, growth: 25 })
-  chooser
-}
-
 test "a request beside a zone is refused straight up or down, and run just short of that" {
-  var chooser = with_cell(walled_site)
+  var chooser = with_cells([cell_1], walled_site)
   sign = each(1, -1)
   vertical = Request { start: 1600, width: 33_300, elevation: sign * 9000 }
   expect chooser.request_sweep(vertical) fails :forbidden_direction
 
   chooser.request_sweep(Request { ..vertical, elevation: sign * 8999 })
-  :sector(sweep) = chooser.next_order(at(0s), parked) else panic("no sector was ordered")
+  sweep = sector_order(edit chooser, 0s)
   expect sweep.azimuths == Arc { start: 1600, width: 33_300 } and sweep.elevation == sign * 8999
 }
 
 test "a zone that stops just short of straight up or down allows the circle there" {
   (zone, elevation) =
     each((Zone { ..wall, highest: 8999 }, 9000), (Zone { ..wall, lowest: -8999 }, -9000))
-  var chooser = with_cell(Settings { ..demo_site, forbidden: [zone] })
+  var chooser = with_cells([cell_1], Settings { ..demo_site, forbidden: [zone] })
   chooser.request_sweep(Request { start: 0, width: 36_000, elevation })
   expect chooser.is_request_waiting()
 }
@@ -40,20 +32,13 @@ test "a zone that stops just short of straight up or down allows the circle ther
 test "sector scans and surveys leave out a tilt of 90° that a zone reaches, and still count" {
   var settings = walled_site
   (settings.survey.tilts, settings.sectors.pattern.tilts) = ([50, 9000], [50, 9000])
-  var chooser = with_cell(settings)
+  var chooser = with_cells([cell_1], settings)
 
-  sector = Sweep {
-    azimuths: Arc { start: 5800, width: 1400 },
-    elevation: 50,
-    turn: :clockwise,
-    speed: 1600,
-  }
-
-  expect chooser.next_order(at(0s), parked) == :sector(sector)
-  chooser.finish_sweep(at(6s), sector)
+  expect sector_order(edit chooser, 0s) == over_cell_1
+  chooser.finish_sweep(at(6s), over_cell_1)
   expect chooser.last_scan(1) == at(6s)
 
-  :survey(sweep) = chooser.next_order(at(300s), parked) else panic("no survey was ordered")
+  sweep = survey_order(edit chooser, 300s)
   expect sweep.start().azimuth == 34_999 and sweep.end().azimuth == 1501
   expect sweep.turn is :anticlockwise and sweep.elevation == 50
   chooser.finish_sweep(at(320s), sweep)
@@ -72,8 +57,8 @@ test "a tilt that's straight up or down, and forbidden, brings no cell into view
   var settings = Settings { ..demo_site, forbidden: [wall, hill] }
   settings.survey.tilts = [-9000, 50, 9000]
   settings.sectors.pattern.tilts = settings.survey.tilts
-  var chooser = with_cell(settings)
-  chooser.report_cell(at(0s), Detection { id: 2, start: 6000, width: 1000, top: 9000, growth: 25 })
+  var chooser = with_cells([cell_1], settings)
+  chooser.report_cell(at(0s), Detection { ..cell_1, id: 2, top: 9000 })
 
   expect chooser.next_order(at(0s), parked) is :wait(_)
   expect chooser.next_order(at(300s), parked) is :survey(_)
