@@ -2,8 +2,8 @@
 // away, its sweeps may be given up, and it may take so long that it's stale.
 
 import ./helpers {
-  back_over_cell_1, cell_1, follow, growing_cell, over_cell_1, parked, run_sweeps, sector_order,
-  steady_cell, survey_from, survey_order, with_cells,
+  anticlockwise, back_over_cell_1, cell_1, follow, growing_cell, over_cell_1, parked, run_sweeps,
+  sector_order, steady_cell, survey_from, survey_order, with_cells,
 }
 import ./scanchooser { Chooser }
 import ./site { at, demo_site }
@@ -140,6 +140,17 @@ test "a survey goes on past a sweep that's given up, and the next one is whole a
 
   expect survey_from(edit chooser, 660s) == sweeps
   expect chooser.last_scan(1) == at(765s)
+}
+
+test "a survey whose first sweep is given up before it's due goes on at once, for no cell" {
+  var chooser = with_cells([cell_1])
+  first = survey_order(edit chooser, 293s)
+  expect first == anticlockwise(19_999, 1501, 50, speed: 2000)
+  chooser.give_up_sweep(at(294s), first)
+
+  antenna = Position { azimuth: 19_999, elevation: 50 }
+  expect survey_order(edit chooser, 294s, antenna) == anticlockwise(34_999, 20_401, 50, speed: 2000)
+  expect chooser.cells_in_scan().is_empty() and chooser.survey_due() == at(300s)
 }
 
 test "a sector scan goes on past a sweep that's given up, and its cell is then scanned again" {

@@ -163,6 +163,18 @@ test "a visit that's given up counts for no cell, and isn't made up" {
   expect sector_order(edit chooser, 11s) == over_cell_1
 }
 
+test "a visit goes on, and counts, if its cell stops being followed" {
+  var chooser = with_cells([cell_1])
+  follow(edit chooser, 0s, 1, 60s)
+  run_sweeps(edit chooser, 0s, [6s])
+  chooser.stop_following(1)
+  expect chooser.cells_in_scan() == [1]
+
+  expect sector_order(edit chooser, 6s) == back_over_cell_1
+  chooser.finish_sweep(at(9s), back_over_cell_1)
+  expect chooser.last_scan(1) == at(9s) and chooser.following(1) is none
+}
+
 test "a visit that falls behind is dropped for the survey, and isn't made up" {
   var chooser = with_cells([cell_1, cell_2])
   follow(edit chooser, 0s, 2, 1h)

@@ -70,8 +70,8 @@ pub fn run_sweeps(edit chooser: Chooser, from: Duration, finishes: [Duration]) {
   }
 }
 
-// Reports the first `count` of a survey's seven sweeps, 15 s apart, and returns them. The one whose
-// index is `given_up` isn't finished.
+// Reports `count` sweeps of a survey 15 s apart, and returns them. The demo's survey has seven. All
+// are finished, apart from the one whose index is `given_up`.
 pub fn survey_from(
   edit chooser: Chooser,
   start: Duration,

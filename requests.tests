@@ -1,7 +1,7 @@
 // Checks how extra sweeps are requested and run, on the demo's radar.
 
 import ./helpers {
-  back_over_cell_1, cell_1, cell_2, clockwise, follow, over_cell_1, over_cell_2, parked,
+  back_over_cell_1, cell_1, cell_2, clockwise, follow, over_cell_1, over_cell_2, parked, run_sweeps,
   sector_order, survey_from, survey_order, with_cells,
 }
 import ./scanchooser { Chooser }
@@ -9,7 +9,7 @@ import ./site { at, demo_site }
 import ./src/antenna { Sweep }
 import ./src/reports { Detection, Position, Request }
 import ./src/settings { Settings }
-import ./src/sky { Arc }
+import ./src/sky { Arc, Zone, full_turn }
 
 const gauges = Request { start: 10_000, width: 2000, elevation: 300 }
 const calibration = Request { start: 36_000, width: 36_000, elevation: 9000 }
@@ -61,6 +61,15 @@ test "a request that touches a zone is refused, and one that just misses it isn'
   expect not chooser.is_request_waiting()
   chooser.request_sweep(missing)
   expect chooser.is_request_waiting()
+}
+
+test "a zone for the ground refuses a request below the horizon, and allows one along it" {
+  ground = Zone { azimuths: Arc { start: 0, width: full_turn }, lowest: -9000, highest: -1 }
+  settings = Settings { ..demo_site, forbidden: demo_site.forbidden + [ground] }
+  var chooser = with_cells([cell_1], settings)
+  expect chooser.request_sweep(Request { ..gauges, elevation: -1 }) fails :forbidden_direction
+  chooser.request_sweep(Request { ..gauges, elevation: 0 })
+  expect sector_order(edit chooser, 0s) == clockwise(10_000, 12_000, 0)
 }
 
 const over_gauges = clockwise(10_000, 12_000, 300)
@@ -239,6 +248,18 @@ test "an extra sweep waits again from the order that drops it, whatever was with
   expect chooser.is_request_waiting()
   _ = survey_from(edit chooser, 300s)
   expect sector_order(edit chooser, 405s) == circle and not chooser.is_request_waiting()
+}
+
+test "a visit takes over from an extra sweep that's dropped, which goes on waiting" {
+  var (chooser, _) = with_circle_under_way()
+  follow(edit chooser, 262s, 1, 60s)
+  expect sector_order(edit chooser, 264s) == over_cell_1
+  expect chooser.cells_in_scan() == [1] and chooser.following(1)?.due == at(324s)
+  expect chooser.is_request_waiting()
+
+  chooser.finish_sweep(at(270s), over_cell_1)
+  run_sweeps(edit chooser, 270s, [273s])
+  expect chooser.last_scan(1) == at(273s) and chooser.is_request_waiting()
 }
 
 test "an extra sweep that has gone back to waiting can be withdrawn" {
