@@ -8,11 +8,12 @@ import ./src/cells {
   CellId, Track, Tracks, keeps_cells, keeps_following, keeps_others, keeps_scan_times,
   mark_no_targets, only_following_differs,
 }
-import ./src/choice { Opening, best_scan, earlier, ends_by, ends_in_time, no_cell_fits }
+import ./src/choice { Opening, SectorScan, best_scan, earlier, ends_by, ends_in_time, no_cell_fits }
 import ./src/following { Following, is_kept_up, stricter }
 import ./src/physics { can_travel }
 import ./src/reports {
   Detection, Position, Refusal, Request, checked_interval, is_as_reported, is_as_requested,
+  pointing_of,
 }
 import ./src/scans {
   Pattern, allowed_sweep_is_safe, is_allowed, is_missed_by, is_whole_sky, never_points_into,
@@ -245,6 +246,27 @@ export fn Chooser.survey_due(self) -> Moment {
 // Says what the radar should do now. Ask whenever the antenna is free. A sweep that was neither
 // finished nor given up is taken to have failed, and may be ordered again.
 export fn Chooser.next_order(edit self, now: Moment, antenna: Position) -> Order fails Refusal {
+  spec opening = Opening {
+    now,
+    from: pointing_of(antenna),
+    survey_due: old @survey_due,
+    to: (old @survey)[0].start(),
+  }
+
+  spec leaves_at = (old self).departure(opening.from)
+  spec deadline = next_due_time(old @tracks, now, old @settings)
+  spec due_visit = best_visit(old @tracks, opening, old @settings)
+
+  // Whose turn it is, in order of precedence. Just one of these holds in a call that succeeds.
+  spec surveys = succeeds and (old @is_surveying or now >= leaves_at)
+  spec resumes =
+    succeeds and not surveys and ends_in_time(opening, old @remaining, old @settings.antenna)
+  spec begins_extra =
+    succeeds and not (surveys or resumes) and request_fits(old @request, opening, old @settings)
+  spec is_free_for_cells = succeeds and not (surveys or resumes or begins_extra)
+
+  spec goes_on = old @is_surveying or resumes
+
   claim fails == (antenna.checked() is none or (old self).is_past(now))
   claim if fails { identical(self, old self) } else { @latest_time == now }
 
@@ -258,28 +280,8 @@ export fn Chooser.next_order(edit self, now: Moment, antenna: Position) -> Order
   }
 
   // **Time.** The sweep and the rest of its scan leave time to reach the survey before it's due.
-  claim if succeeds and result is :sector(_) and antenna.checked() is some(from) {
-    opening = Opening { now, from, survey_due: @survey_due, to: @survey[0].start() }
+  claim if succeeds and result is :sector(_) {
     ends_in_time(opening, @remaining, @settings.antenna)
-  }
-
-  // **Progress.** A sector scan goes on from its first unreported sweep for as long as it fits.
-  claim if succeeds and result is not :survey(_) and antenna.checked() is some(from) {
-    opening = Opening { now, from, survey_due: @survey_due, to: @survey[0].start() }
-    if ends_in_time(opening, old @remaining, @settings.antenna) {
-      result is :sector(_)
-        and @remaining == old @remaining
-        and @azimuths == old @azimuths
-        and @is_extra == old @is_extra
-        and identical(@tracks, old @tracks)
-    }
-  }
-
-  // The radar never waits while there's time to scan a cell, before the survey and the next due
-  // time.
-  claim if succeeds and result is :wait(_) and antenna.checked() is some(from) {
-    opening = Opening { now, from, survey_due: @survey_due, to: @survey[0].start() }
-    no_cell_fits(@tracks, opening, @settings, next_due_time(@tracks, now, @settings))
   }
 
   // The estimates take a sweep's speed on trust, so it has to be one that the motor can reach.
@@ -288,118 +290,81 @@ export fn Chooser.next_order(edit self, now: Moment, antenna: Position) -> Order
   }
 
   // **Surveys.** One is ordered from the moment that the antenna has to leave for it, and not
-  // before.
-  claim if succeeds and antenna.checked() is some(from) {
-    (result is :survey(_)) == (old @is_surveying or now >= @departure(from))
+  // before. It moves no due time, and its targets are all the cells that are in view when it
+  // begins.
+  claim if succeeds {
+    (result is :survey(_)) == surveys and @is_surveying == surveys
   }
 
-  claim if succeeds { @is_surveying == (result is :survey(_)) }
-  claim if succeeds and now >= @survey_due { result is :survey(_) }
-  claim if succeeds and result is :survey(_) {
-    @is_surveying and (old @is_surveying or @remaining == @survey)
-  }
-
-  claim if succeeds and result is :wait(until) and antenna.checked() is some(from) {
-    until == min(@departure(from), next_due_time(@tracks, now, @settings) else @departure(from))
-      and until > now
-      and @remaining.is_empty()
-  }
-
-  // **Targets.** A survey's are all the cells that are in view when it begins.
-  claim if succeeds and result is :survey(_) and not old @is_surveying {
-    every _, track in @tracks {
+  claim if surveys and not goes_on {
+    @remaining == @survey and keeps_following(old @tracks, @tracks) and every _, track in @tracks {
       track.is_target == is_in_view(track.cell, @settings.survey.tilts, @settings.forbidden)
     }
   }
 
-  claim if old @is_surveying { identical(@tracks, old @tracks) }
-
-  // A visit's or an ordinary scan's are the cells in view that its sector holds, and there's at
-  // least one.
-  claim if succeeds and result is :sector(_) and antenna.checked() is some(from) {
-    opening = Opening { now, from, survey_due: @survey_due, to: @survey[0].start() }
-    if (old self).is_free_for_cells(opening) {
-      next_due = next_due_time(old @tracks, now, @settings)
-      (best_visit(old @tracks, opening, @settings)?.scan
-            else best_scan(old @tracks, opening, @settings, next_due))
-          is some(scan)
-        and @remaining == scan.sweeps
-        and @azimuths == scan.sector.azimuths
-        and are_marked_for(
-          scan.sector, @tracks, @settings.sectors.pattern.tilts, @settings.forbidden,
-        )
-        and any _, track in @tracks { track.is_target }
-    }
-  } by {
-    prove every id, track in old @tracks { @tracks.has(id) and @tracks[id].cell == track.cell }
+  // **Progress.** A scan goes on from its first unreported sweep, with its targets and its age.
+  claim if goes_on {
+    (@remaining, @azimuths, @began, @is_extra) == old (@remaining, @azimuths, @began, @is_extra)
+      and @reported == old @reported
+      and @has_gap == old @has_gap
+      and @request == old @request
+      and identical(@tracks, old @tracks)
   }
 
-  // **Extra sweeps.** A request that fits comes before any other new sector scan, and is used up as
-  // it's ordered. Until then it goes on waiting, and no extra sweep begins. One that's dropped goes
-  // back to waiting, unless another request is.
-  claim if succeeds and antenna.checked() is some(from) {
-    opening = Opening { now, from, survey_due: @survey_due, to: @survey[0].start() }
-    is_new = not ends_in_time(opening, old @remaining, @settings.antenna)
-    if result is not :survey(_) and is_new and request_fits(old @request, opening, @settings) {
-      result is :sector(sweep) and sweep == old @request and @is_extra and @request is none
-    } else {
-      is_dropped = old @is_extra and (is_new or result is :survey(_))
-      @request == (old @request else if is_dropped { (old @remaining).first() } else { none })
-        and if @is_extra and result is not :wait(_) {
-          old @is_extra and @remaining == old @remaining
-        }
-    }
+  // One that's beginning takes no credit for an earlier one's sweeps, or its view of the cells.
+  claim if succeeds and result is not :wait(_) and not goes_on {
+    @began == now
+      and @reported.is_empty()
+      and not @has_gap
+      and every _, track in @tracks { track.origins == [track.cell] }
+  }
+
+  // **Extra sweeps.** A request is used up as it's ordered. Until then it goes on waiting, and no
+  // extra sweep begins. One that's dropped goes back to waiting, unless another request is.
+  claim if begins_extra {
+    result is :sector(sweep) and sweep == old @request and @is_extra and @request is none
+  } else if succeeds and not goes_on {
+    @request == (old @request else if old @is_extra { (old @remaining).first() } else { none })
+      and (result is :wait(_) or not @is_extra)
   }
 
   claim if @is_extra { keeps_following(old @tracks, @tracks) }
 
   // **Visits.** If a due cell could be visited, the radar doesn't wait or begin an ordinary scan.
-  claim if succeeds and result is not :survey(_) and antenna.checked() is some(from) {
-    opening = Opening { now, from, survey_due: @survey_due, to: @survey[0].start() }
-    if (old self).is_free_for_cells(opening) {
-      if best_visit(old @tracks, opening, @settings) is some(visit) {
-        result is :sector(_)
-          and @remaining == visit.scan.sweeps
-          and are_rescheduled(visit.core, old @tracks, @tracks, now, @settings)
-      } else {
-        keeps_following(old @tracks, @tracks)
-          and every _, track in old @tracks { not can_be_visited(track, opening, @settings) }
-      }
+  claim if is_free_for_cells {
+    if due_visit is some(visit) {
+      result is :sector(_)
+        and @has_begun(visit.scan)
+        and are_rescheduled(visit.core, old @tracks, @tracks, now, @settings)
+    } else {
+      keeps_following(old @tracks, @tracks)
+        and every _, track in old @tracks { not can_be_visited(track, opening, @settings) }
     }
+  } by {
+    prove every id, track in old @tracks { @tracks.has(id) and @tracks[id].cell == track.cell }
   }
 
-  // No ordinary scan begins if it's estimated to run past the due time of a followed cell in view.
-  claim if succeeds and result is :sector(_) and antenna.checked() is some(from) {
-    opening = Opening { now, from, survey_due: @survey_due, to: @survey[0].start() }
-    if (old self).is_free_for_cells(opening)
-        and best_visit(old @tracks, opening, @settings) is none {
-      every _, track in old @tracks {
+  // **Ordinary scans.** None is estimated to run past the due time of a followed cell in view.
+  claim if is_free_for_cells and due_visit is none and result is :sector(_) {
+    best_scan(old @tracks, opening, @settings, deadline) is some(scan)
+      and @has_begun(scan)
+      and every _, track in old @tracks {
         if is_due_later_in_view(track, now, @settings) {
-          ends_by(track.following?.due, opening, @remaining, @settings.antenna)
+          ends_by(track.following?.due, opening, scan.sweeps, @settings.antenna)
         }
       }
-    }
+  } by {
+    prove every id, track in old @tracks { @tracks.has(id) and @tracks[id].cell == track.cell }
   }
 
-  claim if succeeds and result is :survey(_) { keeps_following(old @tracks, @tracks) }
-
-  // A scan that's beginning takes no credit for an earlier one's sweeps, or its view of the cells.
-  claim if succeeds and result is not :wait(_) {
-    (@reported == old @reported
-        and @has_gap == old @has_gap
-        and @remaining == old @remaining
-        and identical(@tracks, old @tracks))
-      or (@reported.is_empty()
-        and not @has_gap
-        and every _, track in @tracks { track.origins == [track.cell] })
-  }
-
-  // A scan's age counts from its first order, however often its sweeps are ordered again.
-  claim if succeeds and result is not :wait(_) and antenna.checked() is some(from) {
-    opening = Opening { now, from, survey_due: @survey_due, to: @survey[0].start() }
-    goes_on = old @is_surveying
-      or (result is :sector(_) and ends_in_time(opening, old @remaining, @settings.antenna))
-    @began == if goes_on { old @began } else { now }
+  // **Waiting.** The radar never waits while there's time to scan a cell, before the survey and the
+  // next due time.
+  claim if succeeds and result is :wait(until) {
+    is_free_for_cells
+      and no_cell_fits(@tracks, opening, @settings, deadline)
+      and until == min(leaves_at, deadline else leaves_at)
+      and until > now
+      and @remaining.is_empty()
   }
 
   // **Scan times.** Ordering a scan, or dropping one, doesn't count as scanning anything.
@@ -449,10 +414,13 @@ export fn Chooser.next_order(edit self, now: Moment, antenna: Position) -> Order
   :sector(@remaining[0])
 }
 
-// Whether there's neither a scan to go on with nor an extra sweep to begin, which would come first.
-spec fn Chooser.is_free_for_cells(self, opening: Opening) -> Bool {
-  not ends_in_time(opening, @remaining, @settings.antenna)
-    and not request_fits(@request, opening, @settings)
+// Whether all of this visit or ordinary scan is under way. Its targets are the cells in view that
+// its sector holds, and there's at least one.
+spec fn Chooser.has_begun(self, scan: SectorScan) -> Bool {
+  @remaining == scan.sweeps
+    and @azimuths == scan.sector.azimuths
+    and are_marked_for(scan.sector, @tracks, @settings.sectors.pattern.tilts, @settings.forbidden)
+    and any _, track in @tracks { track.is_target }
 }
 
 // Reports that the sweep that was ordered has been run to its end. If it was the last of its scan,
@@ -866,6 +834,7 @@ fn Chooser.departure(self, from: Pointing) -> Moment {
   }
 
   claim not can_travel(@settings.antenna, from, @survey[0].start(), allowed - 2)
+  claim result <= @survey_due
 
   @survey_due - @settings.antenna.travel_time(from, @survey[0].start())
 }

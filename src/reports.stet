@@ -55,6 +55,13 @@ pub fn Position.checked(self) -> Pointing? {
   Pointing { azimuth: try checked_azimuth(@azimuth), elevation: try Elevation.of(@elevation) }
 }
 
+// Where the antenna points, given that its position isn't refused.
+pub spec fn pointing_of(position: Position) -> Pointing {
+  require position.checked() is not none
+
+  Pointing { azimuth: position.azimuth % 36_000, elevation: position.elevation }
+}
+
 // A storm cell as the radar sees it. Its angles are in hundredths of a degree.
 pub data Detection {
   id: CellId,
