@@ -6,7 +6,7 @@ must not panic
 import ./src/antenna { Pointing, Sweep, scan_micros, travel_comes_first }
 import ./src/cells {
   CellId, Track, Tracks, keeps_cells, keeps_following, keeps_others, keeps_scan_times,
-  mark_no_targets, only_following_differs,
+  only_following_differs,
 }
 import ./src/choice { Opening, SectorScan, best_scan, earlier, ends_by, ends_in_time, no_cell_fits }
 import ./src/following { Following, is_kept_up, stricter }
@@ -16,12 +16,15 @@ import ./src/reports {
   pointing_of,
 }
 import ./src/scans {
-  Pattern, allowed_sweep_is_safe, is_allowed, is_missed_by, is_whole_sky, never_points_into,
-  plan_survey, sweeps_across, touches_a_zone,
+  allowed_sweep_is_safe, is_allowed, is_missed_by, is_whole_sky, never_points_into, plan_survey,
+  sweeps_across, touches_a_zone,
 }
 import ./src/sectors { are_marked_for, is_in_view, is_scanned_by, whole_sky }
 import ./src/settings { BadSettings, Settings, is_sound }
-import ./src/sky { Arc, share_an_azimuth }
+import ./src/sky { share_an_azimuth }
+import ./src/under_way {
+  ScanUnderWay, is_one_sweep_on, is_survey, is_within_two_periods, pattern_of,
+}
 import ./src/visits {
   are_rescheduled, best_visit, can_be_visited, is_due_later_in_view, next_due_time,
 }
@@ -41,19 +44,7 @@ pub type Chooser {
   // When the next survey's first sweep should begin. It moves on once that survey has ended.
   survey_due: Moment,
   tracks: Tracks = Map(),
-  // The sweeps that are left of the scan that's under way.
-  remaining: List<Sweep> = [],
-  // The sweeps of the latest scan that have been finished or given up.
-  reported: ProofOnly<List<Sweep>> = proof_only([]),
-  // Whether any of those was given up.
-  has_gap: ProofOnly<Bool> = proof_only(false),
-  // The azimuths of the latest scan's sector, margins included. A survey's are the full circle.
-  azimuths: Arc = whole_sky.azimuths,
-  // When the latest scan's first sweep was first ordered.
-  began: Moment = Moment.epoch(),
-  is_surveying: Bool = false,
-  // Whether the latest scan is an extra sweep.
-  is_extra: Bool = false,
+  scan: ScanUnderWay? = none,
   // The extra sweep that's waiting, since it's still to be ordered or has been dropped.
   request: Sweep? = none,
   latest_time: Moment? = none,
@@ -63,43 +54,46 @@ pub type Chooser {
   claim not @survey.is_empty()
   claim is_whole_sky(@survey, @settings.survey.tilts, @settings.forbidden)
   claim every sweep in @survey { is_allowed(sweep, @settings.forbidden) }
-  claim every sweep in @remaining { is_allowed(sweep, @settings.forbidden) }
   claim every sweep in @survey { sweep.speed == @settings.survey.speed }
   claim every sweep in @survey { @settings.survey.tilts.has(sweep.elevation) }
-  claim every sweep in @remaining { sweep.speed == pattern_of(@settings, @is_surveying).speed }
   claim if @request is some(sweep) {
     is_allowed(sweep, @settings.forbidden) and sweep.speed == @settings.sectors.pattern.speed
   }
   // **Requests.** None is left waiting for more time than there is between surveys.
   claim if @request is some(sweep) { fits_between_surveys(sweep, @survey, @settings) }
-  claim if @is_extra and @remaining.first() is some(sweep) {
-    fits_between_surveys(sweep, @survey, @settings)
-  }
-  claim if @is_surveying {
-    not @remaining.is_empty() and @azimuths == whole_sky.azimuths
-  }
-  // **Surveys.** A sweep only leaves one by being reported.
-  claim if @is_surveying { @reported + @remaining == @survey }
-  // The scan that's under way sweeps all that's allowed of its azimuths. An extra sweep needn't do
-  // so at the lowest tilt, but it has no targets, and nothing is left of it once it's reported.
-  claim if @is_extra {
-    not @is_surveying and @remaining.size <= 1 and every _, track in @tracks { not track.is_target }
-  }
-  claim if not @remaining.is_empty() and not @is_extra {
-    lowest = pattern_of(@settings, @is_surveying).tilts[0]
-    sweeps_across(@reported + @remaining, @azimuths, lowest, @settings.forbidden)
-  }
   // **Schedule.** However many surveys were late or missed, the next is due at a scheduled time.
   claim is_scheduled(@survey_due, @first_survey, @settings.survey_period)
+  claim if @scan is some(scan) {
+    every sweep in scan.remaining {
+      is_allowed(sweep, @settings.forbidden) and sweep.speed == pattern_of(scan, @settings).speed
+    }
+  }
+  // **Surveys.** A sweep only leaves one by being reported.
+  claim if @scan is some(scan) and scan.kind is :survey {
+    scan.sector == whole_sky and scan.reported + scan.remaining == @survey
+  }
+  // An extra sweep has no targets, and could go back to waiting.
+  claim if @scan is some(scan) and scan.kind is :extra_sweep {
+    scan.remaining.size == 1
+      and fits_between_surveys(scan.remaining[0], @survey, @settings)
+      and every _, track in @tracks { not track.is_target }
+  }
+  // Any other scan sweeps all that's allowed of its azimuths.
+  claim if @scan is some(scan) and scan.kind is not :extra_sweep {
+    lowest = pattern_of(scan, @settings).tilts[0]
+    sweeps_across(scan.reported + scan.remaining, scan.sector.azimuths, lowest, @settings.forbidden)
+  }
   // **Targets.** The scan that's under way passes over each of them, if it's run to its end.
   claim every _, track in @tracks {
-    if track.is_target and not @remaining.is_empty() {
-      tilts = pattern_of(@settings, @is_surveying).tilts
-      is_scanned_by(@reported + @remaining, track.origins, tilts, @settings.forbidden)
+    if track.is_target and @scan is some(scan) {
+      tilts = pattern_of(scan, @settings).tilts
+      is_scanned_by(scan.reported + scan.remaining, track.origins, tilts, @settings.forbidden)
     }
   }
   // A scan with a sweep given up has none, whatever is reported about cells afterward.
-  claim every _, track in @tracks { not (@has_gap and track.is_target) }
+  claim if @scan is some(scan) and scan.has_gap {
+    every _, track in @tracks { not track.is_target }
+  }
   claim every id, track in @tracks { track.cell.id == id }
   // No cell was scanned in the future.
   claim every _, track in @tracks { @latest_time is some(latest) and track.last_scan <= latest }
@@ -116,18 +110,12 @@ pub type Chooser {
   }
   // Only a sweep that's finished or given up moves a survey along, or the time of the next one.
   claim every method except [finish_sweep, give_up_sweep, move_past] {
-    @survey_due == old @survey_due
-      and if old @is_surveying { @is_surveying and @remaining == old @remaining }
+    @survey_due == old @survey_due and if is_survey(old @scan) { identical(@scan, old @scan) }
   }
   // No report about cells drops or skips a sweep.
-  claim every method except [next_order, finish_sweep, give_up_sweep, move_past] {
-    @remaining == old @remaining
-      and @reported == old @reported
-      and @has_gap == old @has_gap
-      and @azimuths == old @azimuths
-      and @is_surveying == old @is_surveying
+  claim every method except [next_order, drop_scan, finish_sweep, give_up_sweep, move_past] {
+    identical(@scan, old @scan)
   }
-  claim every method except [next_order] { @is_extra == old @is_extra and @began == old @began }
   // Only a report about cells adds one, removes one, or changes its angles or growth.
   claim every method except [report_cell, split_cell, merge_cells, remove_cell] {
     keeps_cells(old @tracks, @tracks)
@@ -151,7 +139,7 @@ pub type Chooser {
     remove_cell,
   ] { keeps_following(old @tracks, @tracks) }
   // No sweep, and no report about cells, loses a request or brings one back.
-  claim every method except [next_order, request_sweep, withdraw_request] {
+  claim every method except [next_order, drop_scan, request_sweep, withdraw_request] {
     @request == old @request
   }
   // **Requests.** One that's accepted is waiting or under way, until it's finished, given up,
@@ -171,14 +159,6 @@ spec fn is_scheduled(time: Moment, first: Moment, period: Duration) -> Bool {
   time >= first
     and period > 0s
     and ((time.micros() - first.micros()) % period.micros() == 0 or time.micros() == end_of_time)
-}
-
-spec fn is_within_two_periods(began: Moment, now: Moment, settings: Settings) -> Bool {
-  now.micros() - began.micros() <= 2 * settings.survey_period.micros()
-}
-
-spec fn pattern_of(settings: Settings, is_survey: Bool) -> Pattern {
-  if is_survey { settings.survey } else { settings.sectors.pattern }
 }
 
 spec fn request_fits(request: Sweep?, opening: Opening, settings: Settings) -> Bool {
@@ -207,10 +187,10 @@ export fn Chooser.new(settings: Settings, first_survey: Moment) -> Chooser fails
   }
 
   claim if succeeds {
-    result.tracks.is_empty() and result.remaining.is_empty() and result.latest_time is none
+    result.tracks.is_empty() and result.scan is none and result.latest_time is none
   }
 
-  claim if succeeds { result.request is none and not result.is_extra }
+  claim if succeeds { result.request is none }
 
   // Sound settings are accepted if there's something to survey, and that fits in its period.
   claim if plan_survey(settings.survey, settings.forbidden) returns sweeps {
@@ -258,21 +238,26 @@ export fn Chooser.next_order(edit self, now: Moment, antenna: Position) -> Order
   spec due_visit = best_visit(old @tracks, opening, old @settings)
 
   // Whose turn it is, in order of precedence. Just one of these holds in a call that succeeds.
-  spec surveys = succeeds and (old @is_surveying or now >= leaves_at)
-  spec resumes =
-    succeeds and not surveys and ends_in_time(opening, old @remaining, old @settings.antenna)
+  spec surveys = succeeds and (is_survey(old @scan) or now >= leaves_at)
+  spec resumes = succeeds
+    and not surveys
+    and old @scan is some(was)
+    and ends_in_time(opening, was.remaining, old @settings.antenna)
   spec begins_extra =
     succeeds and not (surveys or resumes) and request_fits(old @request, opening, old @settings)
   spec is_free_for_cells = succeeds and not (surveys or resumes or begins_extra)
 
-  spec goes_on = old @is_surveying or resumes
+  // The scan that was under way still is.
+  spec goes_on = is_survey(old @scan) or resumes
 
   claim fails == (antenna.checked() is none or (old self).is_past(now))
   claim if fails { identical(self, old self) } else { @latest_time == now }
 
   // **Forbidden directions.**
   claim if succeeds and result is :sector(sweep) | :survey(sweep) {
-    never_points_into(@settings.forbidden, sweep) and sweep == @remaining[0]
+    never_points_into(@settings.forbidden, sweep)
+      and @scan is some(scan)
+      and sweep == scan.remaining[0]
   } by {
     if succeeds and result is :sector(sweep) | :survey(sweep) {
       allowed_sweep_is_safe(sweep, @settings.forbidden)
@@ -281,7 +266,7 @@ export fn Chooser.next_order(edit self, now: Moment, antenna: Position) -> Order
 
   // **Time.** The sweep and the rest of its scan leave time to reach the survey before it's due.
   claim if succeeds and result is :sector(_) {
-    ends_in_time(opening, @remaining, @settings.antenna)
+    @scan is some(scan) and ends_in_time(opening, scan.remaining, @settings.antenna)
   }
 
   // The estimates take a sweep's speed on trust, so it has to be one that the motor can reach.
@@ -290,45 +275,41 @@ export fn Chooser.next_order(edit self, now: Moment, antenna: Position) -> Order
   }
 
   // **Surveys.** One is ordered from the moment that the antenna has to leave for it, and not
-  // before. It moves no due time, and its targets are all the cells that are in view when it
-  // begins.
+  // before. It moves no due time, and its targets are all the cells in view when it begins.
   claim if succeeds {
-    (result is :survey(_)) == surveys and @is_surveying == surveys
+    (result is :survey(_)) == surveys and is_survey(@scan) == surveys
   }
 
   claim if surveys and not goes_on {
-    @remaining == @survey and keeps_following(old @tracks, @tracks) and every _, track in @tracks {
-      track.is_target == is_in_view(track.cell, @settings.survey.tilts, @settings.forbidden)
-    }
+    @scan?.remaining == @survey
+      and keeps_following(old @tracks, @tracks)
+      and every _, track in @tracks {
+        track.is_target == is_in_view(track.cell, @settings.survey.tilts, @settings.forbidden)
+      }
   }
 
   // **Progress.** A scan goes on from its first unreported sweep, with its targets and its age.
   claim if goes_on {
-    (@remaining, @azimuths, @began, @is_extra) == old (@remaining, @azimuths, @began, @is_extra)
-      and @reported == old @reported
-      and @has_gap == old @has_gap
-      and @request == old @request
-      and identical(@tracks, old @tracks)
+    identical(@scan, old @scan) and @request == old @request and identical(@tracks, old @tracks)
   }
 
   // One that's beginning takes no credit for an earlier one's sweeps, or its view of the cells.
   claim if succeeds and result is not :wait(_) and not goes_on {
-    @began == now
-      and @reported.is_empty()
-      and not @has_gap
+    @scan is some(scan)
+      and (scan.began == now and scan.reported.is_empty() and not scan.has_gap)
       and every _, track in @tracks { track.origins == [track.cell] }
   }
 
   // **Extra sweeps.** A request is used up as it's ordered. Until then it goes on waiting, and no
   // extra sweep begins. One that's dropped goes back to waiting, unless another request is.
   claim if begins_extra {
-    result is :sector(sweep) and sweep == old @request and @is_extra and @request is none
+    result is :sector(sweep)
+      and (sweep == old @request and @request is none)
+      and @scan?.kind == :extra_sweep
+      and keeps_following(old @tracks, @tracks)
   } else if succeeds and not goes_on {
-    @request == (old @request else if old @is_extra { (old @remaining).first() } else { none })
-      and (result is :wait(_) or not @is_extra)
+    @request == (old self).outstanding_request() and @scan?.kind != :extra_sweep
   }
-
-  claim if @is_extra { keeps_following(old @tracks, @tracks) }
 
   // **Visits.** If a due cell could be visited, the radar doesn't wait or begin an ordinary scan.
   claim if is_free_for_cells {
@@ -364,7 +345,7 @@ export fn Chooser.next_order(edit self, now: Moment, antenna: Position) -> Order
       and no_cell_fits(@tracks, opening, @settings, deadline)
       and until == min(leaves_at, deadline else leaves_at)
       and until > now
-      and @remaining.is_empty()
+      and @scan is none
   }
 
   // **Scan times.** Ordering a scan, or dropping one, doesn't count as scanning anything.
@@ -374,51 +355,60 @@ export fn Chooser.next_order(edit self, now: Moment, antenna: Position) -> Order
   if @is_past(now) { fail :time_went_back }
   @latest_time = now
 
-  if @is_surveying { return :survey(@remaining[0]) }
+  // Nothing interrupts a survey.
+  if @scan is some(scan) and scan.kind is :survey { return order_for(scan) }
+
+  // A sector scan gives way to one, and is fitted again each time, in case the antenna was slow.
   departure = @departure(from)
-  if now >= departure {
-    @request = @outstanding_request()
-    whole_sky.mark_targets(edit @tracks, @settings.survey.tilts, @settings.forbidden)
-    (@remaining, @azimuths, @began) = (@survey, whole_sky.azimuths, now)
-    (@reported, @has_gap, @is_extra) = (proof_only([]), proof_only(false), false)
-    @is_surveying = true
-    return :survey(@remaining[0])
-  }
-
-  // A scan that's under way is fitted again before each sweep, in case the antenna has been slow.
   opening = Opening { now, from, survey_due: @survey_due, to: @survey[0].start() }
-  if opening.fit(@remaining, @settings.antenna) is not none { return :sector(@remaining[0]) }
-
-  // An extra sweep that doesn't fit waits until after the survey, even if it was under way, and
-  // holds nothing up.
-  @request = @outstanding_request()
-  if @request is some(sweep) and opening.fit([sweep], @settings.antenna) is not none {
-    mark_no_targets(edit @tracks)
-    (@remaining, @azimuths, @began, @request) = ([sweep], sweep.azimuths, now, none)
-    (@reported, @has_gap, @is_extra) = (proof_only([]), proof_only(false), true)
-    return :sector(@remaining[0])
+  if @scan is some(scan) and now < departure and opening.fits(scan.remaining, @settings.antenna) {
+    return order_for(scan)
   }
 
-  @remaining.clear()
-  scan = if best_visit(@tracks, opening, @settings) is some(visit) {
+  // Otherwise a new scan begins: a survey, an extra sweep, a visit or an ordinary scan, in that
+  // order. If none can, the radar waits.
+  @drop_scan()
+  scan = if now >= departure {
+    ScanUnderWay.survey(@survey, now)
+  } else if @request is some(sweep) and opening.fits([sweep], @settings.antenna) {
+    @request = none
+    ScanUnderWay.extra_sweep(sweep, now)
+  } else if best_visit(@tracks, opening, @settings) is some(visit) {
     visit.reschedule(edit @tracks, now, @settings)
-    visit.scan
+    ScanUnderWay.for_cells(visit.scan, now)
   } else {
     next_due = next_due_time(@tracks, now, @settings)
-    best_scan(@tracks, opening, @settings, next_due) else return :wait(earlier(departure, next_due))
+    ordinary = best_scan(@tracks, opening, @settings, next_due)
+      else return :wait(earlier(departure, next_due))
+    ScanUnderWay.for_cells(ordinary, now)
   }
 
-  scan.sector.mark_targets(edit @tracks, @settings.sectors.pattern.tilts, @settings.forbidden)
-  (@remaining, @azimuths, @began) = (scan.sweeps, scan.sector.azimuths, now)
-  (@reported, @has_gap, @is_extra) = (proof_only([]), proof_only(false), false)
-  :sector(@remaining[0])
+  scan.mark_targets(edit @tracks, @settings)
+  order = order_for(scan)
+  @scan = scan
+  order
+}
+
+fn order_for(scan: ScanUnderWay) -> Order {
+  if scan.kind is :survey { :survey(scan.next_sweep()) } else { :sector(scan.next_sweep()) }
+}
+
+// Drops the sector scan that's under way, if there is one. An extra sweep goes back to waiting,
+// unless another request is.
+fn Chooser.drop_scan(edit self) {
+  proved require not is_survey(@scan)
+  claim @scan is none and identical(@tracks, old @tracks)
+
+  dropped = @scan.take() else return
+  if dropped.kind is :extra_sweep and @request is none { @request = dropped.next_sweep() }
 }
 
 // Whether all of this visit or ordinary scan is under way. Its targets are the cells in view that
 // its sector holds, and there's at least one.
-spec fn Chooser.has_begun(self, scan: SectorScan) -> Bool {
-  @remaining == scan.sweeps
-    and @azimuths == scan.sector.azimuths
+spec fn Chooser.has_begun(self, planned: SectorScan) -> Bool {
+  scan = @scan else return false
+  scan.remaining == planned.sweeps
+    and scan.sector == planned.sector
     and are_marked_for(scan.sector, @tracks, @settings.sectors.pattern.tilts, @settings.forbidden)
     and any _, track in @tracks { track.is_target }
 }
@@ -427,15 +417,16 @@ spec fn Chooser.has_begun(self, scan: SectorScan) -> Bool {
 // those of the scan's cells that still touch its sector count as scanned at `now`, unless the scan
 // took more than two survey periods.
 export fn Chooser.finish_sweep(edit self, now: Moment, sweep: Sweep) fails Refusal {
-  claim fails == ((old self).is_past(now) or (old @remaining).first() != sweep)
-  claim if fails { identical(self, old self) } else { @remaining == (old @remaining)[1..] }
+  claim fails == ((old self).is_past(now) or (old @scan)?.remaining[0] != sweep)
+  claim if fails { identical(self, old self) } else { is_one_sweep_on(old @scan, @scan) }
   claim if succeeds { @latest_time == now }
-  claim @azimuths == old @azimuths and @has_gap == old @has_gap
+  claim if old @scan is some(was) and @scan is some(scan) {
+    scan.has_gap == was.has_gap and identical(@tracks, old @tracks)
+  }
 
-  // **Surveys.** One goes on until its last sweep, and only that moves the schedule on.
-  claim @is_surveying == (old @is_surveying and not @remaining.is_empty())
+  // **Surveys.** Only one's last sweep moves the schedule on.
   claim @survey_due
-    == if old @is_surveying and not @is_surveying {
+    == if is_survey(old @scan) and @scan is none {
       following_survey(old @survey_due, @settings.survey_period, now)
     } else {
       old @survey_due
@@ -449,57 +440,54 @@ export fn Chooser.finish_sweep(edit self, now: Moment, sweep: Sweep) fails Refus
   // **Scan times.** Only a scan's last sweep changes any, within two survey periods of its first
   // order, and only for targets that touch its sector.
   claim every id, track in old @tracks {
-    is_scanned = succeeds
-      and @remaining.is_empty()
-      and is_within_two_periods(@began, now, @settings)
+    is_scanned = old @scan is some(scan)
+      and @scan is none
+      and is_within_two_periods(scan.began, now, @settings)
       and track.is_target
-      and (old @is_surveying or share_an_azimuth(old @azimuths, track.cell.azimuths))
+      and (scan.kind is :survey or share_an_azimuth(scan.sector.azimuths, track.cell.azimuths))
     @last_scan(id) == if is_scanned { now } else { track.last_scan }
   }
 
-  claim if not @remaining.is_empty() { identical(@tracks, old @tracks) }
-
   // A scan with a sweep given up counts for no cell, and nor does an extra sweep.
-  claim if @has_gap or @is_extra { keeps_scan_times(old @tracks, @tracks) }
+  claim if old @scan is some(scan) and (scan.has_gap or scan.kind is :extra_sweep) {
+    keeps_scan_times(old @tracks, @tracks)
+  }
 
   // No cell counts as scanned unless finished sweeps passed over it, as it was when they began.
-  claim if succeeds { @reported == old @reported + [sweep] }
   claim every id, track in old @tracks {
-    if @last_scan(id) != track.last_scan {
-      tilts = pattern_of(@settings, old @is_surveying).tilts
-      is_scanned_by(@reported, track.origins, tilts, @settings.forbidden)
+    if @last_scan(id) != track.last_scan and old @scan is some(scan) {
+      tilts = pattern_of(scan, @settings).tilts
+      is_scanned_by(scan.reported + [sweep], track.origins, tilts, @settings.forbidden)
     }
   }
 
   // Nor does one count if it's now wholly in open sky that those sweeps never reached.
   claim every id, track in old @tracks {
-    if @last_scan(id) != track.last_scan {
-      lowest = pattern_of(@settings, old @is_surveying).tilts[0]
-      not is_missed_by(@reported, track.cell.azimuths, lowest, @settings.forbidden)
+    if @last_scan(id) != track.last_scan and old @scan is some(scan) {
+      lowest = pattern_of(scan, @settings).tilts[0]
+      not is_missed_by(scan.reported + [sweep], track.cell.azimuths, lowest, @settings.forbidden)
     }
   }
 
-  @move_past(now, sweep)
-  if not @remaining.is_empty() or @is_scan_stale() { return }
+  ended = @move_past(now, sweep) else return
+  if ended.is_stale(now, @settings) { return }
 
   for _, edit track in @tracks {
-    if track.is_counted_in(@azimuths) { track.last_scan = now }
+    if track.is_counted_in(ended.sector.azimuths) { track.last_scan = now }
   }
 }
 
 // Reports that the sweep that was ordered won't be run. Its scan goes on from the next sweep, but
 // counts for no cell.
 export fn Chooser.give_up_sweep(edit self, now: Moment, sweep: Sweep) fails Refusal {
-  claim fails == ((old self).is_past(now) or (old @remaining).first() != sweep)
-  claim if fails { identical(self, old self) } else { @remaining == (old @remaining)[1..] }
-  claim if succeeds {
-    @latest_time == now and @reported == old @reported + [sweep] and @has_gap
-  }
+  claim fails == ((old self).is_past(now) or (old @scan)?.remaining[0] != sweep)
+  claim if fails { identical(self, old self) } else { is_one_sweep_on(old @scan, @scan) }
+  claim if succeeds { @latest_time == now }
+  claim if succeeds and @scan is some(scan) { scan.has_gap }
 
   // **Surveys.** One ends, and moves the schedule on, just as if the sweep had been finished.
-  claim @is_surveying == (old @is_surveying and not @remaining.is_empty())
   claim @survey_due
-    == if old @is_surveying and not @is_surveying {
+    == if is_survey(old @scan) and @scan is none {
       following_survey(old @survey_due, @settings.survey_period, now)
     } else {
       old @survey_due
@@ -508,24 +496,32 @@ export fn Chooser.give_up_sweep(edit self, now: Moment, sweep: Sweep) fails Refu
   // **Scan times.** None changes, even at a scan's last sweep.
   claim keeps_scan_times(old @tracks, @tracks)
 
-  @move_past(now, sweep)
+  _ = @move_past(now, sweep)
   for _, edit track in @tracks { track.is_target = false }
-  @has_gap = proof_only(true)
+  if edit @scan is some(scan) { scan.has_gap = proof_only(true) }
 }
 
-// Takes a sweep that's finished or given up off its scan. A survey's last moves the schedule on.
-fn Chooser.move_past(edit self, now: Moment, sweep: Sweep) fails Refusal {
+// Takes a sweep that's finished or given up off its scan, and returns the scan if that ends it. The
+// end of a survey moves the schedule on.
+fn Chooser.move_past(edit self, now: Moment, sweep: Sweep) -> ScanUnderWay? fails Refusal {
   if @is_past(now) { fail :time_went_back }
-  if @remaining.first() != sweep { fail :not_ordered }
+  edit scan = @scan else fail :not_ordered
+  if scan.next_sweep() != sweep { fail :not_ordered }
   @latest_time = now
-  _ = @remaining.remove(0)
-  @reported = proof_only(@reported + [sweep])
-  prove @reported + @remaining == old @reported + old @remaining
 
-  if @is_surveying and @remaining.is_empty() {
-    @survey_due = following_survey(@survey_due, @settings.survey_period, now)
-    @is_surveying = false
+  if scan.remaining.size > 1 {
+    spec whole = scan.reported + scan.remaining
+    _ = scan.remaining.remove(0)
+    scan.reported = proof_only(scan.reported + [sweep])
+    prove scan.reported + scan.remaining == whole
+    return none
   }
+
+  if scan.kind is :survey {
+    @survey_due = following_survey(@survey_due, @settings.survey_period, now)
+  }
+
+  @scan.take()
 }
 
 // Reports a new cell, or the latest shape and growth of a known one. The radar has only just seen a
@@ -748,9 +744,10 @@ export fn Chooser.request_sweep(edit self, request: Request) fails Refusal {
   @request = sweep
 }
 
-// Returns the extra sweep that's waiting, or else the one that's under way.
-fn Chooser.outstanding_request(self) -> Sweep? {
-  @request else if @is_extra { @remaining.first() } else { none }
+// The extra sweep that's waiting, or else the one that's under way.
+spec fn Chooser.outstanding_request(self) -> Sweep? {
+  scan = @scan else return @request
+  @request else if scan.kind is :extra_sweep { scan.remaining.first() } else { none }
 }
 
 // Returns whether an extra sweep fits between two surveys that are on time.
@@ -790,24 +787,20 @@ export fn Chooser.cells_in_scan(self) -> List<CellId> {
   // These are the cells that `finish_sweep` claims to count.
   claim every id: CellId {
     result.has(id)
-      == (not @remaining.is_empty()
+      == (@scan is some(scan)
         and @latest_time is some(now)
-        and is_within_two_periods(@began, now, @settings)
+        and is_within_two_periods(scan.began, now, @settings)
         and @tracks.get(id) is some(track)
         and track.is_target
-        and (@is_surveying or share_an_azimuth(@azimuths, track.cell.azimuths)))
+        and (scan.kind is :survey or share_an_azimuth(scan.sector.azimuths, track.cell.azimuths)))
   }
 
   claim every i in 1..result.size { result[i - 1] < result[i] }
-  claim if @has_gap or @is_extra { result.is_empty() }
+  claim if @scan is some(scan) and (scan.has_gap or scan.kind is :extra_sweep) { result.is_empty() }
 
-  if @remaining.is_empty() or @is_scan_stale() { return [] }
-  @tracks.keys().filter(id => @tracks[id].is_counted_in(@azimuths)).sorted()
-}
-
-// Returns whether the latest scan began too long ago to count for any cell.
-fn Chooser.is_scan_stale(self) -> Bool {
-  @latest_time is some(now) and now - @began > 2 * @settings.survey_period
+  scan = @scan else return []
+  if @latest_time is some(now) and scan.is_stale(now, @settings) { return [] }
+  @tracks.keys().filter(id => @tracks[id].is_counted_in(scan.sector.azimuths)).sorted()
 }
 
 // Returns when the next survey is due, given that the one that was due at `due` ended at `ended`.

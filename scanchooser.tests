@@ -250,7 +250,7 @@ test "a scan that has fallen behind is dropped, so that the survey is on time" {
   var chooser = with_two_cells()
   _ = chooser.sweep_sector(at(280s))
   expect chooser.next_order(at(290s), beside_cell_1) is :wait(_)
-  expect chooser.remaining.is_empty()
+  expect chooser.scan is none
 }
 
 test "a survey comes first when it's due, and isn't interrupted" {

@@ -45,6 +45,10 @@ pub fn Opening.fit(self, sweeps: [Sweep], antenna: Antenna) -> Duration? {
   if time + antenna.travel_time(last.end(), @to) < @survey_due - @now { time } else { none }
 }
 
+pub fn Opening.fits(self, sweeps: [Sweep], antenna: Antenna) -> Bool {
+  @fit(sweeps, antenna) is not none
+}
+
 // Returns the sweeps of a sector's scan, for an antenna that's at `from`.
 pub fn plan_sector(sector: Sector, settings: Settings, from: Azimuth) -> List<Sweep> {
   claim is_swept(
