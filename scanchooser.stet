@@ -8,9 +8,10 @@ import ./src/cells {
   CellId, Track, Tracks, keeps_cells, keeps_following, keeps_others, keeps_scan_times,
   only_following_differs,
 }
-import ./src/choice { Opening, SectorScan, best_scan, earlier, ends_by, ends_in_time, no_cell_fits }
+import ./src/choice { best_scan, earlier, no_cell_fits }
 import ./src/following { Following, is_kept_up, stricter }
 import ./src/physics { can_travel }
+import ./src/planning { Opening, SectorScan, ends_by, ends_in_time }
 import ./src/reports {
   Detection, Position, Refusal, Request, checked_interval, is_as_reported, is_as_requested,
   pointing_of,

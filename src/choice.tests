@@ -1,4 +1,5 @@
 import ../site { at, site }
+import ./antenna { Antenna, Pointing, Sweep }
 import ./cells { Cell }
 import ./clouds { Cloud, Eighth, Patch, sector_around, site_with, subsets }
 import ./sectors { SectorRules }

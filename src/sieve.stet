@@ -4,7 +4,7 @@
 // No claim relies on this, since a sector that passes is still planned and fitted.
 
 import ./antenna { Pointing }
-import ./choice { Opening }
+import ./planning { Opening }
 import ./scans { turn_across }
 import ./sectors { Sector, tilts_up_to }
 import ./settings { Settings }

@@ -2,7 +2,7 @@
 
 import ../site { at, site }
 import ./antenna { Antenna }
-import ./choice { plan_sector }
+import ./planning { plan_sector }
 import ./sky { Azimuth, Zone }
 
 // Whichever sector was timed before it, each has to pass with just enough time, and not with less.

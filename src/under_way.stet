@@ -2,7 +2,7 @@
 
 import ./antenna { Sweep }
 import ./cells { Tracks, mark_no_targets }
-import ./choice { SectorScan }
+import ./planning { SectorScan }
 import ./scans { Pattern }
 import ./sectors { Sector, whole_sky }
 import ./settings { Settings }

@@ -1,8 +1,8 @@
 // Picks the scan for followed cells that are due, which comes before any ordinary sector scan.
 
 import ./cells { Cell, CellId, Track, Tracks, only_following_differs }
-import ./choice { Opening, SectorScan, can_be_ordered, plan_sector, takes_too_long }
 import ./following { Following }
+import ./planning { Opening, SectorScan, can_be_ordered, plan_sector, takes_too_long }
 import ./sectors {
   Sector, SectorRules, counts_for, holds, is_in_view, is_visible, sectors_from, widest_of,
 }
