@@ -1,8 +1,8 @@
 // Picks the sector that's most worth the antenna's time, among those that fit before the survey.
 
 import ./cells { Track, Tracks }
-import ./planning { Opening, SectorScan, can_be_ordered, ends_by, plan_sector, takes_too_long }
-import ./sectors { Candidate, counts_for, is_in_view, is_visible, sectors_from, widest_of }
+import ./planning { Opening, SectorScan, can_be_ordered, ends_by, takes_too_long }
+import ./sectors { counts_for, is_in_view, is_visible, sectors_from, widest_of }
 import ./settings { Settings }
 import ./sieve { Sieve }
 
@@ -60,26 +60,19 @@ pub fn best_scan(
         takes_too_long(cells[first], opening, settings, deadline)
       }
 
-      sector = candidate.sector
+      (sector, relieved) = (candidate.sector, candidate.weight)
       prove counts_for(sector, cells[first], pattern.tilts, settings.forbidden)
       prove any _, track in tracks {
         counts_for(sector, track.cell, pattern.tilts, settings.forbidden)
       }
 
       // A cell's own sector is always planned, so that the radar never waits on the sieve's word.
-      may_win = step == 0 or sieve.passes(sector, opening, settings, time => {
-        time <= longest and score_of(candidate, time) > best_score
+      better = sieve.plan_if(sector, opening, settings, must_plan: step == 0, time => {
+        time <= longest and (best is none or score_of(relieved, time) > best_score)
       })
 
-      if not may_win { continue }
-
-      sweeps = plan_sector(sector, settings, opening.from.azimuth)
-      time = opening.fit(sweeps, settings.antenna) else continue
-      if time > longest { continue }
-      score = score_of(candidate, time)
-      if best is none or score > best_score {
-        (best, best_score) = (SectorScan { sector, sweeps }, score)
-      }
+      (scan, time) = better else continue
+      (best, best_score) = (scan, score_of(relieved, time))
     }
   }
 
@@ -88,8 +81,9 @@ pub fn best_scan(
 
 pub fn earlier(time: Moment, other: Moment?) -> Moment { min(time, other else time) }
 
-fn score_of(candidate: Candidate, time: Duration) -> F64 {
-  candidate.urgency / max(time, least_cost).float_seconds()
+// Returns the urgency that a scan relieves per second.
+fn score_of(relieved: F64, time: Duration) -> F64 {
+  relieved / max(time, least_cost).float_seconds()
 }
 
 // No scan is scored as quicker than this. One that takes no time would otherwise win forever.

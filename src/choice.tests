@@ -2,6 +2,7 @@ import ../site { at, site }
 import ./antenna { Antenna, Pointing, Sweep }
 import ./cells { Cell }
 import ./clouds { Cloud, Eighth, Patch, sector_around, site_with, subsets }
+import ./planning { plan_sector }
 import ./sectors { SectorRules }
 import ./sky { Arc, Azimuth, Elevation, Zone }
 

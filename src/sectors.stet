@@ -39,22 +39,23 @@ spec fn encloses(sector: Sector, cell: Cell) -> Bool {
   sector.azimuths.contains(cell.azimuths) and sector.top >= cell.top
 }
 
-// A possible sector, and the total urgency of the cells that it holds between its margins.
-pub data Candidate { sector: Sector, urgency: F64 }
+// A possible sector, and the total weight of the cells that it holds between its margins.
+pub data Candidate { sector: Sector, weight: F64 }
 
 // A cell that may join a sector. Its two edges are measured clockwise from where the sector's first
 // cell begins, and its height is how many tilts it needs.
-data Follower { offset: Width, reach: Width, top: Elevation, height: Size, urgency: F64 }
+data Follower { offset: Width, reach: Width, top: Elevation, height: Size, weight: F64 }
 
 // Returns the sectors that begin with `cells[first]`. That cell comes alone, and then each height
-// in turn has its sectors, from the narrowest to the widest.
+// in turn has its sectors, from the narrowest to the widest. Each cell has a weight, which is what
+// the caller's search gains by holding it.
 pub fn sectors_from(
   cells: [Cell],
-  urgencies: [F64],
+  weights: [F64],
   first: Size,
   rules: SectorRules,
 ) -> List<Candidate> {
-  require first < cells.size, urgencies.size == cells.size
+  require first < cells.size, weights.size == cells.size
   claim result.size >= 1 and result[0].sector == lone_sector(cells[first], rules.margin)
   claim every candidate in result { encloses(candidate.sector, cells[first]) }
 
@@ -68,27 +69,27 @@ pub fn sectors_from(
 
   leader = cells[first]
   leader_height = rules.height_of(leader)
-  followers = followers_of(cells, urgencies, first, rules)
+  followers = followers_of(cells, weights, first, rules)
   alone = Sector { azimuths: leader.azimuths.widened(rules.margin), top: leader.top }
 
-  var candidates: List<Candidate> = [Candidate { sector: alone, urgency: urgencies[first] }]
+  var candidates: List<Candidate> = [Candidate { sector: alone, weight: weights[first] }]
   for ceiling in leader_height..=rules.pattern.tilts.size {
     var width: Width = leader.azimuths.width, top: Elevation = leader.top
-    var height = leader_height, urgency = urgencies[first]
+    var height = leader_height, weight = weights[first]
     for follower in followers {
       invariant leader.azimuths.width <= width <= max(leader.azimuths.width, rules.widest)
       invariant top >= leader.top
 
       if follower.height > ceiling { continue }
       (top, height) = (max(top, follower.top), max(height, follower.height))
-      urgency += follower.urgency
+      weight += follower.weight
 
       // A cell beyond a gap is inside the next sector, if a wider cell bridges that gap.
       if follower.offset > width + rules.neighbor_gap { continue }
       width = max(width, follower.reach)
       if height == ceiling {
         azimuths = Arc { ..leader.azimuths, width }.widened(rules.margin)
-        candidates.push(Candidate { sector: Sector { azimuths, top }, urgency })
+        candidates.push(Candidate { sector: Sector { azimuths, top }, weight })
       }
     }
   }
@@ -110,13 +111,8 @@ pub fn widest_of(candidates: [Candidate]) -> Arc {
 
 // Returns the cells that the width limit lets `cells[first]` share a sector with, in order of their
 // reach. One that a scan of that cell takes in anyway needs no more room.
-fn followers_of(
-  cells: [Cell],
-  urgencies: [F64],
-  first: Size,
-  rules: SectorRules,
-) -> List<Follower> {
-  require first < cells.size, urgencies.size == cells.size
+fn followers_of(cells: [Cell], weights: [F64], first: Size, rules: SectorRules) -> List<Follower> {
+  require first < cells.size, weights.size == cells.size
   claim every follower in result {
     follower.reach <= max(cells[first].azimuths.width, rules.widest)
   }
@@ -131,7 +127,7 @@ fn followers_of(
     is_inside = reach <= leader.azimuths.width and height <= leader_height
     has_room = max(reach, leader.azimuths.width) <= rules.widest
     if index != first and (is_inside or has_room) {
-      followers.push(Follower { offset, reach, top: cell.top, height, urgency: urgencies[index] })
+      followers.push(Follower { offset, reach, top: cell.top, height, weight: weights[index] })
     }
   }
 

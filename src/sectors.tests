@@ -38,7 +38,7 @@ test "a cell in front of a wider one doesn't narrow the sector" {
 test "a wide cell bridges the gap to a narrow one that ends before it" {
   cells = [cell(1000, 500, 100), cell(1800, 3000, 100), cell(3000, 500, 100)]
   expect shapes(cells, 0) == [(900, 700, 100), (900, 4000, 100)]
-  expect sectors_from(cells, [1.0, 2.0, 4.0], 0, rules).map(one => one.urgency) == [1.0, 7.0]
+  expect sectors_from(cells, [1.0, 2.0, 4.0], 0, rules).map(one => one.weight) == [1.0, 7.0]
 }
 
 test "a sector stops at its width limit, but a wider cell still gets one" {
@@ -54,12 +54,12 @@ test "a sector takes in each cell that it was made from" (
 ) {
   cells = [first] + others
 
-  // Only one cell has any urgency, so a sector that has some was made from that cell.
+  // Only one cell has any weight, so a sector that has some was made from that cell.
   for counted in 0..cells.size {
-    urgencies = List.filled_by(cells.size, index => if index == counted { 1.0 } else { 0.0 })
+    weights = List.filled_by(cells.size, index => if index == counted { 1.0 } else { 0.0 })
     for from in 0..cells.size {
-      for candidate in sectors_from(cells, urgencies, from, any_rules) {
-        expect candidate.urgency == 0.0 or candidate.sector.takes_in(cells[counted], tilts)
+      for candidate in sectors_from(cells, weights, from, any_rules) {
+        expect candidate.weight == 0.0 or candidate.sector.takes_in(cells[counted], tilts)
       }
     }
   }

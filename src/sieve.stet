@@ -1,10 +1,10 @@
 // Rules out the sectors that can't fit or can't win, without planning them. A crowded sky has
 // millions of sectors, and planning one is slow where there are many zones.
 //
-// No claim relies on this, since a sector that passes is still planned and fitted.
+// No claim relies on its timing, since a sector that passes is still planned and fitted.
 
 import ./antenna { Pointing }
-import ./planning { Opening }
+import ./planning { Opening, SectorScan, can_be_ordered, plan_sector }
 import ./scans { turn_across }
 import ./sectors { Sector, tilts_up_to }
 import ./settings { Settings }
@@ -38,9 +38,27 @@ fn Timing.bounds(self, other: Sector) -> Bool {
 // Makes a sieve for sectors that start where `widest` does, and are no wider.
 pub fn Sieve.new(widest: Arc) -> Sieve { Sieve { widest } }
 
-// Returns whether the scan of one of those sectors fits before the survey, and is quick enough.
+// Returns the scan of one of those sectors and how long it takes, if it fits before the survey and
+// is quick enough. With `must_plan`, the sector isn't ruled out until it has been planned.
 // Each call needs the same opening and settings, and less time must never be worse than more.
-pub fn Sieve.passes(
+pub fn Sieve.plan_if(
+  edit self,
+  sector: Sector,
+  opening: Opening,
+  settings: Settings,
+  must_plan: Bool,
+  is_quick_enough: fn(Duration) -> Bool,
+) -> (SectorScan, Duration)? {
+  claim if result is some((scan, _)) { can_be_ordered(scan, opening, settings) }
+
+  if not must_plan and not @passes(sector, opening, settings, is_quick_enough) { return none }
+  sweeps = plan_sector(sector, settings, opening.from.azimuth)
+  time = try opening.fit(sweeps, settings.antenna)
+  if is_quick_enough(time) { (SectorScan { sector, sweeps }, time) } else { none }
+}
+
+// Returns whether the sector's scan fits before the survey, and is quick enough.
+fn Sieve.passes(
   edit self,
   sector: Sector,
   opening: Opening,

@@ -87,12 +87,12 @@ pub fn best_visit(tracks: Tracks, opening: Opening, settings: Settings) -> Visit
 fn fits_alone(cell: Cell, opening: Opening, settings: Settings) -> Bool {
   claim result == not takes_too_long(cell, opening, settings, none)
 
-  opening.fit(Visit(core_of(cell), opening, settings).scan.sweeps, settings.antenna) is not none
+  opening.fits(lone_visit(cell, opening, settings).scan.sweeps, settings.antenna)
 }
 
-fn core_of(cell: Cell) -> Sector { Sector { azimuths: cell.azimuths, top: cell.top } }
-
-fn Visit.new(core: Sector, opening: Opening, settings: Settings) -> Visit {
+// Returns a visit whose sector has just this cell in it, whether or not that fits.
+fn lone_visit(cell: Cell, opening: Opening, settings: Settings) -> Visit {
+  core = Sector { azimuths: cell.azimuths, top: cell.top }
   sector = core.widened(settings.sectors.margin)
   sweeps = plan_sector(sector, settings, opening.from.azimuth)
   Visit { scan: SectorScan { sector, sweeps }, core }
@@ -107,29 +107,26 @@ fn visit_to(cell: Cell, cells: [Cell], opening: Opening, settings: Settings) -> 
   claim holds(result.core, cell, settings.sectors.pattern.tilts)
   claim holds(result.scan.sector, cell, settings.sectors.pattern.tilts)
 
-  // With no margins, and an urgency of 1 for each cell, a candidate is a core and a count of cells.
+  // With no margins, and a weight of 1 for each cell, a candidate is a core and a count of cells.
   rules = SectorRules { ..settings.sectors, margin: 0 }
   ones = List.filled(cells.size, 1.0)
 
   // The cell's own scan starts with a count of 0, so that it only wins a tie in its proper turn.
-  var best = Visit(core_of(cell), opening, settings), best_count = 0.0, best_time = 0s
+  var best = lone_visit(cell, opening, settings), best_count = 0.0, best_time = 0s
   for first in 0..cells.size {
     candidates = sectors_from(cells, ones, first, rules)
     var sieve = Sieve(widest_of(candidates).widened(settings.sectors.margin))
     for candidate in candidates {
-      (core, count) = (candidate.sector, candidate.urgency)
+      (core, count) = (candidate.sector, candidate.weight)
       if count < best_count or not core.takes_in(cell, rules.pattern.tilts) { continue }
 
       sector = core.widened(settings.sectors.margin)
-      may_win =
-        sieve.passes(sector, opening, settings, time => count > best_count or time < best_time)
-      if not may_win { continue }
+      better = sieve.plan_if(sector, opening, settings, must_plan: false, time => {
+        count > best_count or time < best_time
+      })
 
-      visit = Visit(core, opening, settings)
-      time = opening.fit(visit.scan.sweeps, settings.antenna) else continue
-      if count > best_count or time < best_time {
-        (best, best_count, best_time) = (visit, count, time)
-      }
+      (scan, time) = better else continue
+      (best, best_count, best_time) = (Visit { scan, core }, count, time)
     }
   }
 
