@@ -5,7 +5,7 @@ must not panic
 
 import ./src/antenna { Pointing, Sweep, scan_micros, travel_comes_first }
 import ./src/cells {
-  CellId, Track, Tracks, keeps_cells, keeps_following, keeps_others, keeps_scan_times,
+  CellId, Track, Tracks, is_in_view, keeps_cells, keeps_following, keeps_others, keeps_scan_times,
   only_following_differs,
 }
 import ./src/choice { best_scan, earlier, no_cell_fits }
@@ -20,7 +20,7 @@ import ./src/scans {
   allowed_sweep_is_safe, is_allowed, is_missed_by, is_whole_sky, never_points_into, plan_survey,
   sweeps_across, touches_a_zone,
 }
-import ./src/sectors { are_marked_for, is_in_view, is_scanned_by, whole_sky }
+import ./src/sectors { are_marked_for, is_scanned_by, whole_sky }
 import ./src/settings { BadSettings, Settings, is_sound }
 import ./src/sky { share_an_azimuth }
 import ./src/under_way {
@@ -164,19 +164,6 @@ spec fn is_scheduled(time: Moment, first: Moment, period: Duration) -> Bool {
 
 spec fn request_fits(request: Sweep?, opening: Opening, settings: Settings) -> Bool {
   request is some(sweep) and ends_in_time(opening, [sweep], settings.antenna)
-}
-
-// Whether a survey that's on time, then the sweep, and then the travel back to the survey's start,
-// are all over before the next survey is due.
-spec fn fits_between_surveys(sweep: Sweep, survey: [Sweep], settings: Settings) -> Bool {
-  last = survey.last() else return false
-  (antenna, start) = (settings.antenna, survey[0].start())
-
-  // The antenna has already settled at the start when the survey is due.
-  surveying = scan_micros(antenna, start, survey) - antenna.settling.micros()
-  sweeping = antenna.sweep_time(last.end(), sweep).micros()
-  returning = antenna.travel_time(sweep.end(), start).micros()
-  surveying + sweeping + returning < settings.survey_period.micros()
 }
 
 // Makes a chooser whose surveys are due at `first_survey`, and once in each period from then on.
@@ -428,7 +415,7 @@ export fn Chooser.finish_sweep(edit self, now: Moment, sweep: Sweep) fails Refus
   // **Surveys.** Only one's last sweep moves the schedule on.
   claim @survey_due
     == if is_survey(old @scan) and @scan is none {
-      following_survey(old @survey_due, @settings.survey_period, now)
+      next_survey_due(old @survey_due, @settings.survey_period, now)
     } else {
       old @survey_due
     }
@@ -489,7 +476,7 @@ export fn Chooser.give_up_sweep(edit self, now: Moment, sweep: Sweep) fails Refu
   // **Surveys.** One ends, and moves the schedule on, just as if the sweep had been finished.
   claim @survey_due
     == if is_survey(old @scan) and @scan is none {
-      following_survey(old @survey_due, @settings.survey_period, now)
+      next_survey_due(old @survey_due, @settings.survey_period, now)
     } else {
       old @survey_due
     }
@@ -519,7 +506,7 @@ fn Chooser.move_past(edit self, now: Moment, sweep: Sweep) -> ScanUnderWay? fail
   }
 
   if scan.kind is :survey {
-    @survey_due = following_survey(@survey_due, @settings.survey_period, now)
+    @survey_due = next_survey_due(@survey_due, @settings.survey_period, now)
   }
 
   @scan.take()
@@ -741,7 +728,7 @@ export fn Chooser.request_sweep(edit self, request: Request) fails Refusal {
 
   sweep = request.checked(@settings.sectors.pattern.speed) else fail :bad_angle
   if touches_a_zone(sweep, @settings.forbidden) { fail :forbidden_direction }
-  if not @has_time_for(sweep) { fail :sweep_too_long }
+  if not @fits_between_surveys(sweep) { fail :sweep_too_long }
   @request = sweep
 }
 
@@ -751,8 +738,21 @@ spec fn Chooser.outstanding_request(self) -> Sweep? {
   @request else if scan.kind is :extra_sweep { scan.remaining.first() } else { none }
 }
 
-// Returns whether an extra sweep fits between two surveys that are on time.
-fn Chooser.has_time_for(self, sweep: Sweep) -> Bool {
+// Whether a survey that's on time, then the sweep, and then the travel back to the survey's start,
+// are all over before the next survey is due.
+spec fn fits_between_surveys(sweep: Sweep, survey: [Sweep], settings: Settings) -> Bool {
+  last = survey.last() else return false
+  (antenna, start) = (settings.antenna, survey[0].start())
+
+  // The antenna has already settled at the start when the survey is due.
+  surveying = scan_micros(antenna, start, survey) - antenna.settling.micros()
+  sweeping = antenna.sweep_time(last.end(), sweep).micros()
+  returning = antenna.travel_time(sweep.end(), start).micros()
+  surveying + sweeping + returning < settings.survey_period.micros()
+}
+
+// Computes the spec function of the same name.
+fn Chooser.fits_between_surveys(self, sweep: Sweep) -> Bool {
   claim result == fits_between_surveys(sweep, @survey, @settings) by {
     travel_comes_first(@settings.antenna, sweep.end(), @survey)
   }
@@ -806,7 +806,7 @@ export fn Chooser.cells_in_scan(self) -> List<CellId> {
 
 // Returns when the next survey is due, given that the one that was due at `due` ended at `ended`.
 // Surveys that were missed meanwhile aren't made up, since they'd all show the same sky.
-fn following_survey(due: Moment, period: Duration, ended: Moment) -> Moment {
+fn next_survey_due(due: Moment, period: Duration, ended: Moment) -> Moment {
   require period > 0s
   claim if ended <= due + period { result == due + period } else { result - period < ended }
   claim ended <= result <= max(ended, due) + period

@@ -1,7 +1,7 @@
 // Keeps the storm cells that the control program has reported, and when each was last scanned.
 
 import ./following { Following }
-import ./sky { Arc, Elevation }
+import ./sky { Arc, Elevation, Zone, is_partly_open, open_arcs }
 
 // The control program's own number for a cell.
 pub type CellId = u64
@@ -12,6 +12,23 @@ pub data Cell {
   top: Elevation,
   // In percent per minute. It's negative for a cell that's decaying.
   growth: Int,
+}
+
+// Whether any of the cell can be swept. A tilt that passes over its top doesn't count, unless
+// there's none lower.
+pub spec fn is_in_view(cell: Cell, tilts: [Elevation], zones: [Zone]) -> Bool {
+  any tilt in tilts {
+    (tilt <= cell.top or tilt <= tilts[0]) and is_partly_open(cell.azimuths, tilt, zones)
+  }
+}
+
+// Computes the spec function of the same name.
+pub fn Cell.is_in_view(self, tilts: [Elevation], zones: [Zone]) -> Bool {
+  claim result == is_in_view(self, tilts, zones)
+
+  tilts.any(
+    tilt => tilt <= max(@top, tilts[0]) and not open_arcs(@azimuths, tilt, zones).is_empty()
+  )
 }
 
 pub data Track {

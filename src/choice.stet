@@ -1,8 +1,8 @@
 // Picks the sector that's most worth the antenna's time, among those that fit before the survey.
 
-import ./cells { Track, Tracks }
+import ./cells { Track, Tracks, is_in_view }
 import ./planning { Opening, SectorScan, can_be_ordered, ends_by, takes_too_long }
-import ./sectors { counts_for, is_in_view, is_visible, sectors_from, widest_of }
+import ./sectors { counts_for, sectors_from, widest_of }
 import ./settings { Settings }
 import ./sieve { Sieve }
 
@@ -41,7 +41,7 @@ pub fn best_scan(
 
   pattern = settings.sectors.pattern
   visible = tracks.values()
-    .filter(track => is_visible(track.cell, pattern.tilts, settings.forbidden))
+    .filter(track => track.cell.is_in_view(pattern.tilts, settings.forbidden))
     .sorted_by(track => (track.cell.azimuths.start, track.cell.id))
   cells = visible.map(track => track.cell)
   urgencies = visible.map(track => urgency(track, opening.now))

@@ -4,7 +4,7 @@ import ./cells { Cell }
 import ./clouds { Cloud, Eighth, Patch, sector_around, site_with, subsets }
 import ./planning { plan_sector }
 import ./sectors { SectorRules }
-import ./sky { Arc, Azimuth, Elevation, Zone }
+import ./sky { Arc, Azimuth, Elevation }
 
 const south = Pointing { azimuth: 18_000, elevation: 50 }
 
@@ -136,7 +136,7 @@ test "the chosen scan is the best that any group of neighbors could have" (
   opening = Opening { now: at(0s), from, survey_due: at(each(15s, 30s, 1h)), to: from }
   tracks = List.filled_by(clouds.size, i => clouds[i].track(u64(i)))
   tilts = settings.sectors.pattern.tilts
-  visible = tracks.filter(track => is_visible(track.cell, tilts, settings.forbidden))
+  visible = tracks.filter(track => track.cell.is_in_view(tilts, settings.forbidden))
   deadline = each<Moment?>(none, at(5s + next_visit * 4s))
   scans = all_scans(visible, opening, settings, deadline)
 

@@ -1,9 +1,8 @@
 // Lays out the sweeps of a scan, which passes over the same azimuths at several elevations.
 
-import ./antenna { Pointing, Speed, Sweep, Turn, beam_azimuth, separation }
+import ./antenna { Speed, Sweep, Turn, beam_azimuth, separation }
 import ./sky {
-  Arc, Azimuth, Elevation, Zone, any_covers, covers, full_turn, is_forbidden, lies_within,
-  open_arcs,
+  Arc, Azimuth, Elevation, Zone, covers, full_turn, is_forbidden, lies_within, open_arcs,
 }
 
 pub data Pattern {

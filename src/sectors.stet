@@ -1,11 +1,9 @@
 // Combines neighboring cells into sectors.
 
 import ./antenna { Sweep }
-import ./cells { Cell, Tracks, keeps_cells, keeps_following, keeps_scan_times }
+import ./cells { Cell, Tracks, is_in_view, keeps_cells, keeps_following, keeps_scan_times }
 import ./scans { Pattern, sweeps_across }
-import ./sky {
-  Arc, Elevation, Width, Zone, clockwise_angle, full_turn, is_partly_open, lies_within, open_arcs,
-}
+import ./sky { Arc, Elevation, Width, Zone, clockwise_angle, full_turn, straight_up }
 
 pub data SectorRules {
   pattern: Pattern,
@@ -20,7 +18,7 @@ pub data SectorRules {
 
 pub data Sector { azimuths: Arc, top: Elevation }
 
-pub const whole_sky = Sector { azimuths: Arc { start: 0, width: full_turn }, top: 9_000 }
+pub const whole_sky = Sector { azimuths: Arc { start: 0, width: full_turn }, top: straight_up }
 
 pub fn Sector.widened(self, margin: Width) -> Sector {
   Sector { azimuths: @azimuths.widened(margin), top: @top }
@@ -44,7 +42,7 @@ pub data Candidate { sector: Sector, weight: F64 }
 
 // A cell that may join a sector. Its two edges are measured clockwise from where the sector's first
 // cell begins, and its height is how many tilts it needs.
-data Follower { offset: Width, reach: Width, top: Elevation, height: Size, weight: F64 }
+data Companion { offset: Width, reach: Width, top: Elevation, height: Size, weight: F64 }
 
 // Returns the sectors that begin with `cells[first]`. That cell comes alone, and then each height
 // in turn has its sectors, from the narrowest to the widest. Each cell has a weight, which is what
@@ -69,24 +67,24 @@ pub fn sectors_from(
 
   leader = cells[first]
   leader_height = rules.height_of(leader)
-  followers = followers_of(cells, weights, first, rules)
+  companions = companions_of(cells, weights, first, rules)
   alone = Sector { azimuths: leader.azimuths.widened(rules.margin), top: leader.top }
 
   var candidates: List<Candidate> = [Candidate { sector: alone, weight: weights[first] }]
   for ceiling in leader_height..=rules.pattern.tilts.size {
     var width: Width = leader.azimuths.width, top: Elevation = leader.top
     var height = leader_height, weight = weights[first]
-    for follower in followers {
+    for companion in companions {
       invariant leader.azimuths.width <= width <= max(leader.azimuths.width, rules.widest)
       invariant top >= leader.top
 
-      if follower.height > ceiling { continue }
-      (top, height) = (max(top, follower.top), max(height, follower.height))
-      weight += follower.weight
+      if companion.height > ceiling { continue }
+      (top, height) = (max(top, companion.top), max(height, companion.height))
+      weight += companion.weight
 
       // A cell beyond a gap is inside the next sector, if a wider cell bridges that gap.
-      if follower.offset > width + rules.neighbor_gap { continue }
-      width = max(width, follower.reach)
+      if companion.offset > width + rules.neighbor_gap { continue }
+      width = max(width, companion.reach)
       if height == ceiling {
         azimuths = Arc { ..leader.azimuths, width }.widened(rules.margin)
         candidates.push(Candidate { sector: Sector { azimuths, top }, weight })
@@ -111,15 +109,20 @@ pub fn widest_of(candidates: [Candidate]) -> Arc {
 
 // Returns the cells that the width limit lets `cells[first]` share a sector with, in order of their
 // reach. One that a scan of that cell takes in anyway needs no more room.
-fn followers_of(cells: [Cell], weights: [F64], first: Size, rules: SectorRules) -> List<Follower> {
+fn companions_of(
+  cells: [Cell],
+  weights: [F64],
+  first: Size,
+  rules: SectorRules,
+) -> List<Companion> {
   require first < cells.size, weights.size == cells.size
-  claim every follower in result {
-    follower.reach <= max(cells[first].azimuths.width, rules.widest)
+  claim every companion in result {
+    companion.reach <= max(cells[first].azimuths.width, rules.widest)
   }
 
   leader = cells[first]
   leader_height = rules.height_of(leader)
-  var followers = List<Follower>()
+  var companions = List<Companion>()
   for index, cell in cells {
     offset = clockwise_angle(leader.azimuths.start, cell.azimuths.start)
     reach = min(offset + cell.azimuths.width, full_turn)
@@ -127,12 +130,12 @@ fn followers_of(cells: [Cell], weights: [F64], first: Size, rules: SectorRules) 
     is_inside = reach <= leader.azimuths.width and height <= leader_height
     has_room = max(reach, leader.azimuths.width) <= rules.widest
     if index != first and (is_inside or has_room) {
-      followers.push(Follower { offset, reach, top: cell.top, height, weight: weights[index] })
+      companions.push(Companion { offset, reach, top: cell.top, height, weight: weights[index] })
     }
   }
 
-  followers.sort_by_int(follower => follower.reach)
-  followers
+  companions.sort_by_int(companion => companion.reach)
+  companions
 }
 
 fn SectorRules.height_of(self, cell: Cell) -> Size { tilts_up_to(@pattern.tilts, cell.top).size }
@@ -151,35 +154,20 @@ pub fn tilts_up_to(tilts: [Elevation], top: Elevation) -> [Elevation] {
   tilts[..highest + 1]
 }
 
+// Whether a scan of the sector takes in the cell's whole width and height, apart from what's
+// forbidden.
 pub spec fn holds(sector: Sector, cell: Cell, tilts: [Elevation]) -> Bool {
   sector.azimuths.contains(cell.azimuths) and every index in 0..tilts.size {
     if is_needed(tilts, index, cell.top) { is_needed(tilts, index, sector.top) }
   }
 }
 
-// Returns whether a scan of the sector takes in the cell's whole width and height, apart from
-// what's forbidden.
-pub fn Sector.takes_in(self, cell: Cell, tilts: [Elevation]) -> Bool {
+// Computes the spec function of the same name.
+pub fn Sector.holds(self, cell: Cell, tilts: [Elevation]) -> Bool {
   claim result == holds(self, cell, tilts)
 
   @azimuths.contains(cell.azimuths)
     and tilts_up_to(tilts, cell.top).size <= tilts_up_to(tilts, @top).size
-}
-
-// Whether any of the cell can be swept. A tilt that passes over its top doesn't count, unless
-// there's none lower.
-pub spec fn is_in_view(cell: Cell, tilts: [Elevation], zones: [Zone]) -> Bool {
-  any tilt in tilts {
-    (tilt <= cell.top or tilt <= tilts[0]) and is_partly_open(cell.azimuths, tilt, zones)
-  }
-}
-
-pub fn is_visible(cell: Cell, tilts: [Elevation], zones: [Zone]) -> Bool {
-  claim result == is_in_view(cell, tilts, zones)
-
-  tilts.any(
-    tilt => tilt <= max(cell.top, tilts[0]) and not open_arcs(cell.azimuths, tilt, zones).is_empty()
-  )
 }
 
 pub spec fn counts_for(sector: Sector, cell: Cell, tilts: [Elevation], zones: [Zone]) -> Bool {
@@ -231,7 +219,7 @@ pub fn Sector.mark_targets(self, edit tracks: Tracks, tilts: [Elevation], zones:
   claim every _, track in tracks { track.origins == [track.cell] }
 
   for _, edit track in tracks {
-    track.is_target = @takes_in(track.cell, tilts) and is_visible(track.cell, tilts, zones)
+    track.is_target = @holds(track.cell, tilts) and track.cell.is_in_view(tilts, zones)
     track.origins = proof_only([track.cell])
   }
 }

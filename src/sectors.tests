@@ -59,7 +59,7 @@ test "a sector takes in each cell that it was made from" (
     weights = List.filled_by(cells.size, index => if index == counted { 1.0 } else { 0.0 })
     for from in 0..cells.size {
       for candidate in sectors_from(cells, weights, from, any_rules) {
-        expect candidate.weight == 0.0 or candidate.sector.takes_in(cells[counted], tilts)
+        expect candidate.weight == 0.0 or candidate.sector.holds(cells[counted], tilts)
       }
     }
   }
@@ -71,14 +71,13 @@ test "a scan goes just high enough to top its cells" {
   expect tilts_up_to(tilts, each(201, 9000)) == tilts
 
   sector = Sector { azimuths: Arc { start: 0, width: 1000 }, top: 100 }
-  expect sector.takes_in(cell(0, 1000, 200), tilts)
-    and not sector.takes_in(cell(0, 1000, 201), tilts)
+  expect sector.holds(cell(0, 1000, 200), tilts) and not sector.holds(cell(0, 1000, 201), tilts)
 }
 
-test "a cell is visible if it sticks out beside a zone, or above it" {
+test "a cell is in view if it sticks out beside a zone, or above it" {
   zones = [Zone { azimuths: Arc { start: 35_000, width: 2000 }, lowest: 0, highest: 300 }]
-  expect not is_visible(cell(35_500, 1500, 499), tilts, zones)
-  expect is_visible(cell(35_500, 1501, 499), tilts, zones)
-  expect is_visible(cell(35_500, 1500, 500), tilts, zones)
-  expect is_visible(cell(9000, 100, 10), tilts, zones)
+  expect not cell(35_500, 1500, 499).is_in_view(tilts, zones)
+  expect cell(35_500, 1501, 499).is_in_view(tilts, zones)
+  expect cell(35_500, 1500, 500).is_in_view(tilts, zones)
+  expect cell(9000, 100, 10).is_in_view(tilts, zones)
 }

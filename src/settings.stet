@@ -27,11 +27,11 @@ pub type BadSettings =
 
 pub spec fn is_sound(settings: Settings) -> Bool {
   (every zone in settings.forbidden { zone.lowest <= zone.highest })
-    and can_follow(settings.antenna, settings.survey)
-    and can_follow(settings.antenna, settings.sectors.pattern)
+    and is_sound_pattern(settings.antenna, settings.survey)
+    and is_sound_pattern(settings.antenna, settings.sectors.pattern)
 }
 
-spec fn can_follow(antenna: Antenna, pattern: Pattern) -> Bool {
+spec fn is_sound_pattern(antenna: Antenna, pattern: Pattern) -> Bool {
   not pattern.tilts.is_empty()
     and (every i in 1..pattern.tilts.size { pattern.tilts[i - 1] < pattern.tilts[i] })
     and pattern.speed <= antenna.azimuth.top_speed
@@ -48,7 +48,7 @@ pub fn Settings.mistake(self) -> BadSettings? {
 }
 
 fn mistake_in(pattern: Pattern, antenna: Antenna) -> BadSettings? {
-  claim (result is none) == can_follow(antenna, pattern)
+  claim (result is none) == is_sound_pattern(antenna, pattern)
 
   if pattern.tilts.is_empty() { return :no_tilts }
   for i in 1..pattern.tilts.size {

@@ -3,6 +3,7 @@
 // Angles are whole hundredths of a degree, so the edge of a forbidden zone is exact.
 
 pub const full_turn = 36_000
+pub const straight_up = 9_000
 
 // Clockwise from north.
 pub type Azimuth = Int where 0 <= it < full_turn
@@ -143,7 +144,9 @@ fn Arc.between(self, after: Int, before: Int) -> Arc? {
 // Returns the azimuths that the zone forbids at this elevation, or none if it doesn't reach there.
 pub fn Zone.azimuths_at(self, elevation: Elevation) -> Arc? {
   if not @lowest <= elevation <= @highest { return none }
-  if elevation.abs() == 9_000 { Arc { ..@azimuths, width: full_turn } } else { @azimuths }
+
+  // Straight up or down, every azimuth is the same direction, so the zone forbids them all.
+  if elevation.abs() == straight_up { Arc { ..@azimuths, width: full_turn } } else { @azimuths }
 }
 
 // Returns the parts of `arc` that no zone forbids at this elevation, in clockwise order.

@@ -1,11 +1,9 @@
 // Picks the scan for followed cells that are due, which comes before any ordinary sector scan.
 
-import ./cells { Cell, CellId, Track, Tracks, only_following_differs }
+import ./cells { Cell, Track, Tracks, is_in_view, only_following_differs }
 import ./following { Following }
 import ./planning { Opening, SectorScan, can_be_ordered, plan_sector, takes_too_long }
-import ./sectors {
-  Sector, SectorRules, counts_for, holds, is_in_view, is_visible, sectors_from, widest_of,
-}
+import ./sectors { Sector, SectorRules, counts_for, holds, sectors_from, widest_of }
 import ./settings { Settings }
 import ./sieve { Sieve }
 
@@ -43,7 +41,7 @@ fn due_cell(track: Track, now: Moment, settings: Settings) -> DueCell? {
 
   due = try track.following?.due
   if due > now { return none }
-  if not is_visible(track.cell, settings.sectors.pattern.tilts, settings.forbidden) { return none }
+  if not track.cell.is_in_view(settings.sectors.pattern.tilts, settings.forbidden) { return none }
   DueCell { cell: track.cell, due }
 }
 
@@ -118,7 +116,7 @@ fn visit_to(cell: Cell, cells: [Cell], opening: Opening, settings: Settings) -> 
     var sieve = Sieve(widest_of(candidates).widened(settings.sectors.margin))
     for candidate in candidates {
       (core, count) = (candidate.sector, candidate.weight)
-      if count < best_count or not core.takes_in(cell, rules.pattern.tilts) { continue }
+      if count < best_count or not core.holds(cell, rules.pattern.tilts) { continue }
 
       sector = core.widened(settings.sectors.margin)
       better = sieve.plan_if(sector, opening, settings, must_plan: false, time => {
@@ -160,7 +158,7 @@ pub fn Visit.reschedule(self, edit tracks: Tracks, now: Moment, settings: Settin
 
   for _, edit track in tracks {
     if due_cell(track, now, settings) is none { continue }
-    if not @core.takes_in(track.cell, settings.sectors.pattern.tilts) { continue }
+    if not @core.holds(track.cell, settings.sectors.pattern.tilts) { continue }
     if edit track.following is some(following) { following.due = now + following.interval }
   }
 }
@@ -189,7 +187,7 @@ pub fn next_due_time(tracks: Tracks, now: Moment, settings: Settings) -> Moment?
   tracks
     .filter_map((_, track) => {
       due = try track.following?.due
-      if due > now and is_visible(track.cell, tilts, settings.forbidden) { due } else { none }
+      if due > now and track.cell.is_in_view(tilts, settings.forbidden) { due } else { none }
     })
     .min()
 }

@@ -2,6 +2,7 @@
 
 import ../site { at }
 import ./antenna { Pointing, Sweep }
+import ./cells { CellId }
 import ./clouds { Cloud, Eighth, Patch, sector_around, site_with, subsets }
 import ./sectors { tilts_up_to }
 import ./sky { full_turn }
@@ -38,7 +39,7 @@ fn model_visit(tracks: [Track], opening: Opening, settings: Settings) -> Plan? {
   due = tracks.filter(track => {
     track.following is some(following)
       and following.due <= opening.now
-      and is_visible(track.cell, settings.sectors.pattern.tilts, settings.forbidden)
+      and track.cell.is_in_view(settings.sectors.pattern.tilts, settings.forbidden)
   })
 
   fitting =
