@@ -19,7 +19,7 @@ The demo scans simulated storms for half an hour, follows one every minute, and 
 | chooser.hpp | The class to include in your program |
 | site.hpp | A radar's settings, to copy and change. out/scanchooser.h explains each field |
 | monsoon.cpp | The demo, with a whole control loop |
-| tests.cpp | Tests of each call, which test/hosts.sh builds and runs with the demo |
+| tests.cpp, timing.cpp | Tests of each call and of how long choosing takes, which test/hosts.sh builds and runs with the demo |
 
 ## Call it
 Angles are in hundredths of a degree, with azimuths clockwise from north. Times are in microseconds,

@@ -7,7 +7,7 @@ for part in rt try; do
   cc -O2 -c "dist/c/scanchooser_$part.c" -o "dist/c/$part.o"
 done
 
-for program in tests monsoon; do
+for program in tests timing monsoon; do
   c++ -std=c++20 -O2 -Wall -Wextra -Werror -Idist/c "hosts/cpp/$program.cpp" \
     dist/c/rt.o dist/c/try.o dist/c/libscanchooser.a -pthread -o "dist/$program"
   "dist/$program"
