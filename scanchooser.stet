@@ -322,8 +322,6 @@ export fn Chooser.next_order(edit self, now: Moment, antenna: Position) -> Order
           ends_by(track.following?.due, opening, scan.sweeps, @settings.antenna)
         }
       }
-  } by {
-    prove every id, track in old @tracks { @tracks.has(id) and @tracks[id].cell == track.cell }
   }
 
   // **Waiting.** The radar never waits while there's time to scan a cell, before the survey and the
