@@ -42,7 +42,7 @@
 - Of two sectors that tie, for an ordinary scan or a visit, the one whose first cell is nearer clockwise
   from north wins.
 - A due cell that's out of view or doesn't fit stays due, and holds nothing up.
-- A followed cell can get ordinary scans between its visits.
+- A followed cell can get ordinary scans between its visits. Removing a cell ends its following.
 - Stopping a known cell that isn't followed does nothing, and nor does withdrawing when no request is waiting.
 - Neither a withdrawal nor a new request stops an extra sweep that's under way. A withdrawal doesn't keep
   it from going back to waiting if it's then dropped.
