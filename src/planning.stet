@@ -36,6 +36,7 @@ pub spec fn ends_by(
 // Returns how long the sweeps take, or none if there aren't any or they'd hold up the survey.
 pub fn Opening.fit(self, sweeps: [Sweep], antenna: Antenna) -> Duration? {
   claim (result is not none) == ends_in_time(self, sweeps, antenna)
+  claim if result is some(time) { time.micros() == scan_micros(antenna, @from, sweeps) }
 
   last = try sweeps.last()
   time = antenna.scan_time(@from, sweeps)
